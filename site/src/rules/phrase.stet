@@ -1,0 +1,38 @@
+import ./dictionary
+
+pub type Refusal = not_listed | already_used
+
+// A run of listed words, none of them twice. The words that a tunnel is carved around are one of
+// these, and so are the words of a voyage.
+pub type Phrase { pub readonly words: List<Text> }
+  claim every word in @words { dictionary.has(word) }
+  claim every later in 0..@words.size {
+    every earlier in 0..later { @words[earlier] != @words[later] }
+  }
+
+pub fn Phrase.new() -> Phrase { Phrase { words: [] } }
+
+// Reads words that have spaces between them, and fails if one is refused.
+pub fn Phrase.read(text: Str) -> Phrase {
+  var phrase = Phrase()
+  for word in text.words() { phrase.add(word) }
+  phrase
+}
+
+// The letters in order, one for each column. The gaps between words take no room.
+pub fn Phrase.letters(self) -> List<u8> { @words.flat_map(word => word.bytes) }
+
+pub fn Phrase.refusal(self, word: Str) -> Refusal? {
+  if not dictionary.has(word) { return :not_listed }
+  if @words.has(word) { :already_used } else { none }
+}
+
+pub fn Phrase.add(edit self, word: Str) {
+  claim succeeds == (dictionary.has(word) and not (old @words).has(word))
+  claim if fails { identical(self, old self) } else { @words == old @words + [word] }
+
+  if @refusal(word) is some(refusal) { fail refusal }
+  @words.push(word)
+}
+
+pub fn Phrase.remove_last(edit self) -> Text? { @words.pop() }
