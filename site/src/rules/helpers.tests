@@ -1,0 +1,26 @@
+import ./column { Column }
+import ./phrase { Phrase }
+import ./tunnel { Tunnel }
+
+// In a sketch, # is a low roof or a shallow bed, a dot is room, L is a lantern and C is a coin.
+pub fn carve_sketch(route: Str, roof: Str, bed: Str) -> Tunnel {
+  rough = List.filled_by(roof.size, at => Column {
+    has_high_roof: roof[at] != '#',
+    has_deep_bed: bed[at] != '#',
+    prize: if roof[at] == 'L' { :lantern } else if bed[at] == 'C' { :coin } else { none },
+  })
+
+  Tunnel.carve(Phrase.read(route), rough)
+}
+
+pub fn roof_sketch(tunnel: Tunnel) -> Text {
+  tunnel.columns.map(it => mark(it.has_high_roof, it.prize == :lantern, "L")).join("")
+}
+
+pub fn bed_sketch(tunnel: Tunnel) -> Text {
+  tunnel.columns.map(it => mark(it.has_deep_bed, it.prize == :coin, "C")).join("")
+}
+
+fn mark(has_room: Bool, has_prize: Bool, prize: Str) -> Text {
+  if has_prize { prize } else if has_room { "." } else { "#" }
+}
