@@ -1,6 +1,7 @@
 import ./column { Column }
 import ./phrase { Phrase }
 import ./tunnel { Tunnel }
+import ./voyage { Voyage }
 
 // In a sketch, # is a low roof or a shallow bed, a dot is room, L is a lantern and C is a coin.
 pub fn carve_sketch(route: Str, roof: Str, bed: Str) -> Tunnel {
@@ -23,4 +24,18 @@ pub fn bed_sketch(tunnel: Tunnel) -> Text {
 
 fn mark(has_room: Bool, has_prize: Bool, prize: Str) -> Text {
   if has_prize { prize } else if has_room { "." } else { "#" }
+}
+
+// Sails a short tunnel by these keys, where < is Backspace. A word that's refused stays as a draft.
+pub fn sail(keys: Str) -> Voyage {
+  var voyage = Voyage(carve_sketch("a low bridge", ".L#..##L##", "##.#####C#"))
+  for key in keys.bytes {
+    match key {
+      ' ' => voyage.finish_word() catch _ {}
+      '<' => voyage.back_up()
+      else => voyage.type_letter(key)
+    }
+  }
+
+  voyage
 }

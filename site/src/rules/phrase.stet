@@ -20,7 +20,15 @@ pub fn Phrase.read(text: Str) -> Phrase {
 }
 
 // The letters in order, one for each column. The gaps between words take no room.
-pub fn Phrase.letters(self) -> List<u8> { @words.flat_map(word => word.bytes) }
+pub spec fn Phrase.spelling(self) -> [u8] { @words.flat_map(word => word.bytes) }
+
+pub fn Phrase.letters(self) -> List<u8> {
+  claim result == @spelling()
+
+  var letters = List<u8>()
+  for word in @words { letters.extend(word) }
+  letters
+}
 
 pub fn Phrase.refusal(self, word: Str) -> Refusal? {
   if not dictionary.has(word) { return :not_listed }

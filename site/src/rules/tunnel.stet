@@ -5,8 +5,8 @@ import ./phrase { Phrase }
 // `route` has the words that the tunnel was carved around. They fill it from end to end, pass
 // through without a collision, and catch every prize.
 pub type Tunnel { pub readonly columns: List<Column>, pub readonly route: Phrase }
-  claim @columns.size == @route.letters().size
-  claim every at, letter in @route.letters() {
+  claim @columns.size == @route.spelling().size
+  claim every at, letter in @route.spelling() {
     @columns[at].fits(shape_of(letter))
       and @columns[at].prize_for(shape_of(letter)) == @columns[at].prize
   }

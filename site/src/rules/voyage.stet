@@ -1,0 +1,93 @@
+// One trip through one tunnel.
+import ./letters { Letter, shape_of }
+import ./phrase { Phrase }
+import ./tunnel { Tunnel }
+
+pub const knocks_to_sink = 5
+
+pub type Stage = under_way | jammed | arrived | sunk
+
+pub type Voyage {
+  pub readonly tunnel: Tunnel,
+  // The words that have been finished.
+  pub readonly log: Phrase = Phrase(),
+  // The word that's being typed.
+  pub readonly draft: Text = "",
+  // A letter that hit the rock. Nothing moves until it's backed out, so that a fast typist pays
+  // once for a mistake, and not again for each letter after it.
+  pub readonly jammed: Letter? = none,
+  pub readonly knocks: Int = 0,
+}
+  // The boat has never passed through rock.
+  claim every at, letter in @log.spelling() + @draft.bytes {
+    at >= @tunnel.length() or @tunnel.columns[at].fits(shape_of(letter))
+  }
+  claim 0 <= @knocks <= knocks_to_sink
+
+pub fn Voyage.new(tunnel: Tunnel) -> Voyage { Voyage { tunnel } }
+
+// The letter in each column that the boat has reached.
+pub fn Voyage.wake(self) -> List<u8> { @log.letters() + @draft.bytes }
+
+// The column that the next letter goes in.
+pub fn Voyage.position(self) -> Int { @wake().size }
+
+pub fn Voyage.stage(self) -> Stage {
+  if @knocks == knocks_to_sink { return :sunk }
+  if @jammed is not none { return :jammed }
+  if @log.letters().size >= @tunnel.length() { :arrived } else { :under_way }
+}
+
+pub fn Voyage.is_over(self) -> Bool { @stage() is :arrived | :sunk }
+
+pub fn Voyage.type_letter(edit self, letter: Letter) {
+  spec fits = (old @tunnel).column(old @position()).fits(shape_of(letter))
+  claim if old @stage() != :under_way {
+    identical(self, old self)
+  } else if fits {
+    @wake() == old @wake() + [letter] and @knocks == old @knocks and @jammed is none
+  } else {
+    @wake() == old @wake() and @knocks == old @knocks + 1 and @jammed == letter
+  }
+
+  if @stage() != :under_way { return }
+  if @tunnel.column(@position()).fits(shape_of(letter)) {
+    @draft.push(letter)
+  } else {
+    @jammed = letter
+    @knocks += 1
+  }
+}
+
+// Moves the draft into the log, or fails with the reason that it can't go there.
+pub fn Voyage.finish_word(edit self) {
+  claim @wake() == old @wake() and @knocks == old @knocks
+  claim if fails { identical(self, old self) }
+
+  if @stage() != :under_way or @draft.is_empty() { return }
+  @log.add(@draft)
+  @draft = ""
+}
+
+// Undoes the last key, as Backspace does in a text. A knock isn't undone.
+pub fn Voyage.back_up(edit self) {
+  claim @knocks == old @knocks
+  claim if old @stage() == :jammed { @jammed is none and @wake() == old @wake() }
+
+  if @is_over() { return }
+  if @jammed is not none {
+    @jammed = none
+  } else if not @draft.is_empty() {
+    @draft = @draft.first_bytes(@draft.size - 1)
+  } else if @log.remove_last() is some(word) {
+    @draft = word
+  }
+}
+
+pub fn Voyage.drop_draft(edit self) {
+  claim @log == old @log and @knocks == old @knocks
+
+  if @is_over() { return }
+  @jammed = none
+  @draft = ""
+}
