@@ -1,0 +1,63 @@
+// Names a tunnel. The same destination always gives the same tunnel, so one can be shared by a
+// link.
+import random
+import time { Date }
+import ./canal { Rock, Stop, inscription }
+import ./phrase { Phrase }
+import ./survey
+import ./tall_tales
+import ./tunnel { Tunnel }
+
+pub const uncharted_count = 99_999
+
+// A tunnel off the canal is about as tight as one halfway along it.
+const usual_spare_room = 0.35
+
+pub type ChartNumber = Int where 1 <= it <= uncharted_count
+pub type Destination = canal(Stop) | daily(Date) | uncharted(ChartNumber)
+
+// The name that a destination has in the page's address and in saved records.
+pub fn Destination.id(self) -> Text {
+  match self {
+    :canal(stop) => stop.name
+    :daily(date) => "{date}"
+    :uncharted(number) => "{number}"
+  }
+}
+
+pub fn Destination.from_id(id: Str) -> Destination? {
+  if Stop.from_name(id) is some(stop) { return :canal(stop) }
+  if Date.parse(id) is some(date) { return :daily(date) }
+  :uncharted(try ChartNumber.of(try id.to_int()))
+}
+
+pub fn Destination.title(self) -> Text {
+  match self {
+    :canal(stop) => stop.title
+    :daily(date) => "Daily tunnel {date}"
+    :uncharted(number) => "Uncharted no. {number}"
+  }
+}
+
+pub fn Destination.rock(self) -> Rock {
+  if self is :canal(stop) { stop.rock } else { Rock.all[@seed().floor_mod(Rock.all.size)] }
+}
+
+pub fn Destination.tunnel(self) -> Tunnel {
+  var rng = random.new(@seed())
+  (words, spare_room) = match self {
+    :canal(stop) => ("{inscription(stop)}", stop.spare_room)
+    :daily(_) | :uncharted(_) => (tall_tales.tell(edit rng), usual_spare_room)
+  }
+
+  route = Phrase.read(words) catch _ { panic("a tunnel's words must be listed and different") }
+  survey.dig(route, spare_room, edit rng)
+}
+
+fn Destination.seed(self) -> Int {
+  match self {
+    :canal(stop) => -stop.number()
+    :daily(date) => date.year * 10_000 + date.month * 100 + date.day
+    :uncharted(number) => number
+  }
+}

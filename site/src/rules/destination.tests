@@ -1,0 +1,36 @@
+import ./score { Star, count_offered, stars_of }
+import ./voyage { Voyage }
+
+fn follow_route(tunnel: Tunnel) -> Voyage {
+  var voyage = Voyage(tunnel)
+  for word in tunnel.route.words {
+    for letter in word.bytes { voyage.type_letter(letter) }
+    voyage.finish_word()
+  }
+
+  voyage
+}
+
+test "each canal tunnel has both prizes, and its inscription earns every star" {
+  tunnel = Destination.canal(each(Stop.all)).tunnel()
+  expect count_offered(tunnel, :lantern) >= 1 and count_offered(tunnel, :coin) >= 1
+  expect stars_of(follow_route(tunnel)) == Star.all
+}
+
+test "any tunnel's own words earn every star" (destination: Destination) {
+  expect stars_of(follow_route(destination.tunnel())) == Star.all
+}
+
+test "an id leads back to its destination" (destination: Destination) {
+  expect Destination.from_id(destination.id()) == destination
+}
+
+test "other ids lead nowhere" {
+  expect Destination.from_id(each("", "atlantis", "0", "100000", "2027-02-30")) is none
+}
+
+test "each day has a different tunnel" {
+  today = Destination.from_id("2027-01-08")?.tunnel()
+  expect today == Destination.from_id("2027-01-08")?.tunnel()
+  expect today != Destination.from_id("2027-01-09")?.tunnel()
+}

@@ -1,0 +1,51 @@
+// Chooses a tunnel's spare room and prizes. It only proposes them, and `Tunnel.carve` makes sure
+// that the route fits, so nothing here can make a tunnel impassable.
+import random { Rng }
+import ./column { Column, Prize }
+import ./letters { shape_of }
+import ./phrase { Phrase }
+import ./tunnel { Tunnel }
+
+// Prizes are at least this many columns apart, so that one word seldom has to catch two.
+const prize_spacing = 5
+
+// Tall letters are much commoner than deep ones, so some are passed over to leave room for coins.
+const lantern_chance = 0.6
+
+// `spare_room` is the share of the roof and the bed that's dug out whether or not the route needs
+// it.
+pub fn dig(route: Phrase, spare_room: F64, edit rng: Rng) -> Tunnel {
+  letters = route.letters()
+  roof = open_stretches(letters.size, spare_room, edit rng)
+  bed = open_stretches(letters.size, spare_room, edit rng)
+  prizes = place_prizes(letters, edit rng)
+  Tunnel.carve(route, List.filled_by(letters.size, at => Column {
+    has_high_roof: roof[at],
+    has_deep_bed: bed[at],
+    prize: prizes[at],
+  }))
+}
+
+// Opens a few columns at a time, which is easier to read than a scatter of single ones.
+fn open_stretches(length: Size, share: F64, edit rng: Rng) -> List<Bool> {
+  var is_open = List<Bool>()
+  while is_open.size < length { is_open.grow_by(rng.between(2, 3), rng.chance(share)) }
+  is_open.truncate(length)
+  is_open
+}
+
+fn place_prizes(letters: [u8], edit rng: Rng) -> List<Prize?> {
+  var prizes = List<Prize?>(), next_free = 2
+  for at, letter in letters {
+    prize: Prize? = match shape_of(letter) {
+      :tall if at >= next_free and rng.chance(lantern_chance) => :lantern
+      :deep if at >= next_free => :coin
+      else => none
+    }
+
+    if prize is not none { next_free = at + prize_spacing }
+    prizes.push(prize)
+  }
+
+  prizes
+}
