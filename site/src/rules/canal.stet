@@ -19,7 +19,7 @@ pub table Stop | title: Str        | rock: Rock | spare_room: F64 {
 
 // The words that each tunnel is carved around. The player sees them after getting through.
 pub table inscription(stop: Stop) -> Str {
-  :duckling  => "the happy duck paddles under a low bridge"
+  :duckling  => "a happy duck paddles under the low bridge"
   :miller    => "our sleepy miller keeps his best pony on a barge"
   :heron     => "one grey heron stands guard by the quiet lock all evening"
   :mossy     => "soft green moss creeps over every damp brick and drips upon your hat"
@@ -29,7 +29,7 @@ pub table inscription(stop: Stop) -> Str {
   :salt      => "pale crystals glitter like frozen stars as we glide past empty forgotten mines"
   :frost     => "winter hangs sharp icicles above black water so keep low and sip your ginger tea"
   :glowworm  => "tiny glowing worms spin silver threads over anyone patient enough to drift by"
-  :narrows   => "nervous mariners squeeze across narrow caverns gripping an oar as icy waves climb"
+  :narrows   => "nervous pilots squeeze through narrow gaps with one oar as icy waves slap both sides"
   :dark      => "every journey through darkness ends in morning so type bravely captain for day is near"
 }
 

@@ -11,9 +11,9 @@ fn follow_route(tunnel: Tunnel) -> Voyage {
   voyage
 }
 
-test "each canal tunnel has both prizes, and its inscription earns every star" {
+test "each canal tunnel has some of each prize, and its inscription earns every star" {
   tunnel = Destination.canal(each(Stop.all)).tunnel()
-  expect count_offered(tunnel, :lantern) >= 1 and count_offered(tunnel, :coin) >= 1
+  expect count_offered(tunnel, :lantern) >= 2 and count_offered(tunnel, :coin) >= 2
   expect stars_of(follow_route(tunnel)) == Star.all
 }
 

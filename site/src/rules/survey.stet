@@ -9,16 +9,13 @@ import ./tunnel { Tunnel }
 // Prizes are at least this many columns apart, so that one word seldom has to catch two.
 const prize_spacing = 5
 
-// Tall letters are much commoner than deep ones, so some are passed over to leave room for coins.
-const lantern_chance = 0.6
-
 // `spare_room` is the share of the roof and the bed that's dug out whether or not the route needs
 // it.
 pub fn dig(route: Phrase, spare_room: F64, edit rng: Rng) -> Tunnel {
   letters = route.letters()
   roof = open_stretches(letters.size, spare_room, edit rng)
   bed = open_stretches(letters.size, spare_room, edit rng)
-  prizes = place_prizes(letters, edit rng)
+  prizes = place_prizes(letters)
   Tunnel.carve(route, List.filled_by(letters.size, at => Column {
     has_high_roof: roof[at],
     has_deep_bed: bed[at],
@@ -34,11 +31,13 @@ fn open_stretches(length: Size, share: F64, edit rng: Rng) -> List<Bool> {
   is_open
 }
 
-fn place_prizes(letters: [u8], edit rng: Rng) -> List<Prize?> {
+fn place_prizes(letters: [u8]) -> List<Prize?> {
   var prizes = List<Prize?>(), next_free = 2
   for at, letter in letters {
+    // Deep letters are the rarer kind, so a lantern gives way to a coin that's just ahead.
+    is_deep_soon = letters[at..min(at + 3, letters.size)].any(it => shape_of(it) == :deep)
     prize: Prize? = match shape_of(letter) {
-      :tall if at >= next_free and rng.chance(lantern_chance) => :lantern
+      :tall if at >= next_free and not is_deep_soon => :lantern
       :deep if at >= next_free => :coin
       else => none
     }
