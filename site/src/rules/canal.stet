@@ -19,7 +19,7 @@ pub table Stop | title: Str        | rock: Rock | spare_room: F64 {
 
 // The words that each tunnel is carved around. The player sees them after getting through.
 pub table inscription(stop: Stop) -> Str {
-  :duckling  => "a happy duck paddles under the low bridge"
+  :duckling  => "a little grey duck paddles under the low bridge"
   :miller    => "our sleepy miller keeps his best pony on a barge"
   :heron     => "one grey heron stands guard by the quiet lock all evening"
   :mossy     => "soft green moss creeps over every damp brick and drips upon your hat"

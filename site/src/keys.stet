@@ -1,0 +1,33 @@
+// The real keyboard. The page's outermost element hears it, wherever the focus is.
+import ./game
+import ./rules/letters { letter_for_key }
+
+pub fn press(event: KeyEvent) {
+  if not steer(event) { return }
+  event.prevent_default()
+  take_focus()
+}
+
+// Takes the focus back from a button, so that the next Space or Enter doesn't press it.
+pub fn take_focus() { Window.focus("game") }
+
+// Returns false for a key that the browser should have.
+fn steer(event: KeyEvent) -> Bool {
+  has_draft = not game.voyage.draft.is_empty()
+  is_chord = event.ctrl or event.meta or event.alt
+  match event.key {
+    "Backspace" if is_chord => game.drop_draft()
+    _ if is_chord => return false
+    // A held Backspace stops at the start of the word, so it can't wipe out a whole voyage.
+    "Backspace" => if has_draft or not event.repeat { game.back_up() }
+    "Escape" => game.drop_draft()
+    " " if has_draft or event.target_is_self => game.finish_word()
+    "Enter" if event.target_is_self => game.finish_word()
+    else => {
+      letter = letter_for_key(event.key) else return false
+      if not event.repeat { game.type_letter(letter) }
+    }
+  }
+
+  true
+}

@@ -1,0 +1,11 @@
+import ../rules/canal { Rock }
+
+pub data RockInks { wall: Str, earth: Str, stone: Str, edge: Str, water: Str }
+
+pub table inks_of(rock: Rock) -> RockInks {
+  :brick => RockInks { wall: "#1d1418", earth: "#3b2422", stone: "#824634", edge: "#c98560", water: "#1b5a68" }
+  :moss  => RockInks { wall: "#0f1a17", earth: "#223226", stone: "#486440", edge: "#96bd6b", water: "#14594f" }
+  :slate => RockInks { wall: "#12141f", earth: "#272b3d", stone: "#515a78", edge: "#98a3c6", water: "#174c6e" }
+  :salt  => RockInks { wall: "#1f1422", earth: "#44293f", stone: "#94607c", edge: "#efb9c8", water: "#2b4a7a" }
+  :ice   => RockInks { wall: "#0d1726", earth: "#1f3854", stone: "#4d82a8", edge: "#c4e9fa", water: "#14487a" }
+}

@@ -1,0 +1,20 @@
+// Draws one frame, from the back to the front.
+import browser
+import ../rules/destination { Destination }
+import ../rules/voyage { Voyage }
+import ./cave
+import ./inks { inks_of }
+import ./paint { Pen }
+import ./world { Camera }
+
+pub fn draw(pen: Pen, camera: Camera, destination: Destination, voyage: Voyage, seconds: F64) {
+  scale = camera.scale
+  pen.set_transform(scale, 0, 0, scale, -camera.left * scale, -camera.top * scale)
+  (tunnel, inks) = (voyage.tunnel, inks_of(destination.rock()))
+
+  paint.box(pen, inks.earth, camera.left, camera.top, camera.width, camera.height)
+  cave.draw_back_wall(pen, camera, tunnel, inks)
+  cave.draw_water(pen, camera, inks)
+  cave.draw_rock(pen, camera, tunnel, inks)
+  cave.draw_surface(pen, camera, seconds)
+}

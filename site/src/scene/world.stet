@@ -1,0 +1,57 @@
+// The scene's measurements. Column 0 starts at x = 0, the deck is at y = 0, and y grows downward.
+import ../rules/column { Column }
+
+pub const column_width = 42.0
+pub const waterline = 11.0
+
+pub const low_roof = -52.0
+pub const high_roof = -112.0
+pub const shallow_bed = 27.0
+pub const deep_bed = 76.0
+
+// A camera always shows at least this much, whatever the canvas's shape.
+const least_width = 12.0 * column_width
+const least_height = 350.0
+const least_bottom = 126.0
+
+// The boat stays this far across the view, which leaves most of it for looking ahead.
+const boat_share = 0.28
+
+pub fn roof_of(column: Column) -> F64 {
+  if column.has_high_roof { high_roof } else { low_roof }
+}
+
+pub fn left_of(at: Int) -> F64 { F64(at) * column_width }
+
+pub fn middle_of(at: Int) -> F64 { left_of(at) + column_width / 2.0 }
+
+// The part of the world that's in view. `scale` is the number of pixels to a unit.
+pub data Camera { left: F64, top: F64, width: F64, height: F64, scale: F64 }
+
+pub fn Camera.following(boat_x: F64, pixels_wide: F64, pixels_high: F64) -> Camera {
+  scale = min(pixels_wide / least_width, pixels_high / least_height)
+  (width, height) = (pixels_wide / scale, pixels_high / scale)
+  bottom = least_bottom + (height - least_height) * 0.2
+  Camera { left: boat_x - width * boat_share, top: bottom - height, width, height, scale }
+}
+
+pub fn Camera.right(self) -> F64 { @left + @width }
+
+pub fn Camera.bottom(self) -> F64 { @top + @height }
+
+// Numbers the things in view, of a row that has one every `spacing` units. There's one more at each
+// end, for anything that overhangs.
+pub fn Camera.slots(self, spacing: F64) -> List<Int> {
+  first = (@left / spacing).floor().to_int_clamped() - 1
+  List.filled_by((@width / spacing).ceil().to_int_clamped() + 3, i => first + i)
+}
+
+// The columns of a tunnel of this length that are in view.
+pub fn Camera.columns(self, length: Int) -> List<Int> {
+  @slots(column_width).filter(at => 0 <= at < length)
+}
+
+// A number from 0 to 1 that looks random, but is the same in every frame.
+pub fn scatter(slot: Int, salt: Int) -> F64 {
+  ((F64(slot) * 12.9898 + F64(salt) * 78.233).sin() * 43758.5453).floor_mod(1.0)
+}

@@ -1,0 +1,34 @@
+import ../game
+import ../rules/score { count_offered, points_by_word }
+import ../rules/voyage { knocks_to_sink }
+
+pub view Gauges() {
+  tunnel = game.voyage.tunnel
+  hull = knocks_to_sink - game.voyage.knocks
+
+  <dl class="gauges">
+    <div>
+      <dt>"Lengths"</dt><dd>"{min(game.voyage.position(), tunnel.length())}/{tunnel.length()}"</dd>
+    </div>
+    <div class="tall">
+      <dt>"Lanterns"</dt><dd>"{game.score.lanterns}/{count_offered(tunnel, :lantern)}"</dd>
+    </div>
+    <div class="deep">
+      <dt>"Coins"</dt><dd>"{game.score.coins}/{count_offered(tunnel, :coin)}"</dd>
+    </div>
+    <div class.damaged={hull < knocks_to_sink}>
+      <dt>"Hull"</dt><dd>"{hull}/{knocks_to_sink}"</dd>
+    </div>
+    <div><dt>"Score"</dt><dd>{game.score.total()}</dd></div>
+  </dl>
+}
+
+pub view Logbook() {
+  points = points_by_word(game.voyage.tunnel, game.voyage.log)
+
+  <ol class="logbook" aria-label="Words used">
+    for i, word in game.voyage.log.words key word {
+      <li>"{word} "<small>"+{points[i]}"</small></li>
+    }
+  </ol>
+}
