@@ -1,4 +1,5 @@
 import ../rules/canal { Rock }
+import ../rules/letters { Shape }
 
 pub data RockInks { wall: Str, earth: Str, stone: Str, edge: Str, water: Str }
 
@@ -8,4 +9,13 @@ pub table inks_of(rock: Rock) -> RockInks {
   :slate => RockInks { wall: "#12141f", earth: "#272b3d", stone: "#515a78", edge: "#98a3c6", water: "#174c6e" }
   :salt  => RockInks { wall: "#1f1422", earth: "#44293f", stone: "#94607c", edge: "#efb9c8", water: "#2b4a7a" }
   :ice   => RockInks { wall: "#0d1726", earth: "#1f3854", stone: "#4d82a8", edge: "#c4e9fa", water: "#14487a" }
+}
+
+pub const hurt_ink = "#ff7a6b"
+
+// style.css uses the same colors for the keys.
+pub table ink_of(shape: Shape) -> Str {
+  :small => "#f4ecd9"
+  :tall  => "#ffc247"
+  :deep  => "#5fe0cf"
 }

@@ -2,12 +2,22 @@
 import browser
 import ../rules/destination { Destination }
 import ../rules/voyage { Voyage }
+import ./barges
+import ./boat
 import ./cave
 import ./inks { inks_of }
+import ./motion { Motion }
 import ./paint { Pen }
-import ./world { Camera }
+import ./world { Camera, column_at }
 
-pub fn draw(pen: Pen, camera: Camera, destination: Destination, voyage: Voyage, seconds: F64) {
+pub fn draw(
+  pen: Pen,
+  camera: Camera,
+  destination: Destination,
+  voyage: Voyage,
+  motion: Motion,
+  seconds: F64,
+) {
   scale = camera.scale
   pen.set_transform(scale, 0, 0, scale, -camera.left * scale, -camera.top * scale)
   (tunnel, inks) = (voyage.tunnel, inks_of(destination.rock()))
@@ -16,5 +26,8 @@ pub fn draw(pen: Pen, camera: Camera, destination: Destination, voyage: Voyage, 
   cave.draw_back_wall(pen, camera, tunnel, inks)
   cave.draw_water(pen, camera, inks)
   cave.draw_rock(pen, camera, tunnel, inks)
+  barges.draw(pen, camera, voyage, motion.boat_x)
+  boat.draw(pen, motion, voyage.wake().get(column_at(motion.boat_x)), seconds)
   cave.draw_surface(pen, camera, seconds)
+  barges.draw_jam(pen, voyage)
 }

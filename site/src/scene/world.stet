@@ -1,5 +1,6 @@
 // The scene's measurements. Column 0 starts at x = 0, the deck is at y = 0, and y grows downward.
 import ../rules/column { Column }
+import ../rules/letters { Shape }
 
 pub const column_width = 42.0
 pub const waterline = 11.0
@@ -14,12 +15,16 @@ const least_width = 12.0 * column_width
 const least_height = 350.0
 const least_bottom = 126.0
 
-// The boat stays this far across the view, which leaves most of it for looking ahead.
-const boat_share = 0.28
-
 pub fn roof_of(column: Column) -> F64 {
   if column.has_high_roof { high_roof } else { low_roof }
 }
+
+// Where a letter of this shape meets the rock, if it doesn't fit.
+pub fn strike_y(shape: Shape) -> F64 {
+  if shape == :tall { low_roof } else { shallow_bed }
+}
+
+pub fn column_at(x: F64) -> Int { (x / column_width).floor().to_int_clamped() }
 
 pub fn left_of(at: Int) -> F64 { F64(at) * column_width }
 
@@ -28,11 +33,12 @@ pub fn middle_of(at: Int) -> F64 { left_of(at) + column_width / 2.0 }
 // The part of the world that's in view. `scale` is the number of pixels to a unit.
 pub data Camera { left: F64, top: F64, width: F64, height: F64, scale: F64 }
 
-pub fn Camera.following(boat_x: F64, pixels_wide: F64, pixels_high: F64) -> Camera {
+// Puts `x` this `share` of the way across the view.
+pub fn Camera.aimed_at(x: F64, share: F64, pixels_wide: F64, pixels_high: F64) -> Camera {
   scale = min(pixels_wide / least_width, pixels_high / least_height)
   (width, height) = (pixels_wide / scale, pixels_high / scale)
   bottom = least_bottom + (height - least_height) * 0.2
-  Camera { left: boat_x - width * boat_share, top: bottom - height, width, height, scale }
+  Camera { left: x - width * share, top: bottom - height, width, height, scale }
 }
 
 pub fn Camera.right(self) -> F64 { @left + @width }

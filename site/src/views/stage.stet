@@ -1,8 +1,9 @@
 // The canvas, and the loop that keeps it drawn.
 import browser
 import ../game
+import ../scene/motion { Motion }
 import ../scene/picture
-import ../scene/world { Camera, middle_of }
+import ../scene/world { Camera }
 
 pub view Stage() {
   <canvas role="img" aria-label="The tunnel" on.mount={await animate(element)}></canvas>
@@ -10,11 +11,14 @@ pub view Stage() {
 
 fn animate(canvas: HTMLCanvasElement) {
   pen = canvas.get_context("2d") else return
+  var motion = Motion {}, last_frame = await Window.next_frame()
   loop {
     now = await Window.next_frame()
+    motion.follow(game.voyage, (now - last_frame) / 1000.0)
+    last_frame = now
     (width, height) = fit_to_screen(canvas)
-    camera = Camera.following(middle_of(game.voyage.position() - 1), width, height)
-    picture.draw(pen, camera, game.destination, game.voyage, now / 1000.0)
+    camera = Camera.aimed_at(motion.camera_x, motion.camera_share, width, height)
+    picture.draw(pen, camera, game.destination, game.voyage, motion, now / 1000.0)
   }
 }
 

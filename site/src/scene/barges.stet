@@ -1,0 +1,59 @@
+// The words that the boat tows. Each is a barge, with one letter standing in each column.
+import browser
+import ../rules/letters { shape_of }
+import ../rules/voyage { Voyage }
+import ./glyphs { outline_of }
+import ./inks { hurt_ink, ink_of }
+import ./paint { Pen }
+import ./world { Camera, column_width, left_of, middle_of }
+
+const liveries = ["#a5382f", "#2d6a4c", "#2f5596"]
+const bare_wood = "#7a6146"
+const letter_weight = 5.0
+
+pub fn draw(pen: Pen, camera: Camera, voyage: Voyage, boat_x: F64) {
+  stern = boat_x - column_width / 2.0
+  var start = 0
+  for i, word in voyage.log.words {
+    draw_hull(
+      pen,
+      liveries[i % liveries.size],
+      left_of(start),
+      min(left_of(start + word.size), stern),
+    )
+    start += word.size
+  }
+
+  wake = voyage.wake()
+  draw_hull(pen, bare_wood, left_of(start), min(left_of(wake.size), stern))
+  for at in camera.columns(wake.size) {
+    // A letter grows to its full size as the boat moves off it.
+    size = ((boat_x - middle_of(at)) / column_width).clamp(0.0, 1.0)
+    if size > 0.05 {
+      draw_letter(pen, ink_of(shape_of(wake[at])), wake[at], at, size)
+    }
+  }
+}
+
+fn draw_hull(pen: Pen, color: Str, left: F64, right: F64) {
+  if right - left < 24.0 { return }
+  paint.stroke(pen, "#d9c7a0", 1.3, "M{right - 4.0} 3 q5 4 10 0")
+  paint.shape(pen, color, "M{left + 3.0} 0 H{right - 3.0} q0 14 -9 19 H{left + 12.0} q-9 -5 -9 -19")
+  paint.box(pen, "#ffffff55", left + 3.0, 0.0, right - left - 6.0, 2.2)
+}
+
+// Shows the letter that didn't fit, overlapping the rock that it hit.
+pub fn draw_jam(pen: Pen, voyage: Voyage) {
+  letter = voyage.jammed else return
+  at = voyage.position()
+  paint.glow(pen, "255 60 40", 0.6, middle_of(at), world.strike_y(shape_of(letter)), 52.0)
+  paint.moved(pen, middle_of(at), 0.0, () => paint.stroke(pen, "#2a0806", 9.0, outline_of(letter)))
+  draw_letter(pen, hurt_ink, letter, at, 1.0)
+}
+
+fn draw_letter(pen: Pen, color: Str, letter: u8, at: Int, size: F64) {
+  paint.moved(pen, middle_of(at), 0.0, () => {
+    pen.scale(size, size)
+    paint.stroke(pen, color, letter_weight, outline_of(letter))
+  })
+}

@@ -1,0 +1,44 @@
+// The voyage moves in whole columns, and this glides after it. The rules never read any of it.
+import ../rules/letters { Shape, shape_of }
+import ../rules/voyage { Voyage }
+import ./world { column_at, middle_of }
+
+// How far across the view the boat is kept. It looks ahead on the way, and back once it arrives.
+const looking_ahead = 0.26
+const looking_back = 0.66
+
+pub data Motion {
+  boat_x: F64 = middle_of(-1),
+  camera_x: F64 = middle_of(-1),
+  camera_share: F64 = looking_ahead,
+  // Each of these goes from 0 to 1.
+  mast: F64 = 0.0,
+  keel: F64 = 0.0,
+  sinking: F64 = 0.0,
+}
+
+pub fn Motion.follow(edit self, voyage: Voyage, seconds: F64) {
+  has_arrived = voyage.stage() == :arrived
+  at = if has_arrived { voyage.position() } else { voyage.position() - 1 }
+  shape = voyage.wake().get(at).map(shape_of) else Shape.small
+
+  ease(edit @boat_x, middle_of(at), 18.0 * seconds)
+  ease(edit @camera_x, middle_of(at), 6.0 * seconds)
+  ease(edit @camera_share, if has_arrived { looking_back } else { looking_ahead }, 2.0 * seconds)
+  ease(edit @mast, one_if(shape == :tall), 20.0 * seconds)
+  ease(edit @keel, one_if(shape == :deep), 20.0 * seconds)
+  ease(edit @sinking, one_if(voyage.stage() == :sunk), 1.5 * seconds)
+
+  // The boat lags behind a fast typist, and mustn't be seen to pass through rock meanwhile.
+  passing = voyage.tunnel.column(column_at(@boat_x))
+  if not passing.has_high_roof { @mast = 0.0 }
+  if not passing.has_deep_bed { @keel = 0.0 }
+}
+
+fn ease(edit value: F64, target: F64, amount: F64) {
+  value = target + (value - target) * (-amount).exp()
+}
+
+fn one_if(condition: Bool) -> F64 {
+  if condition { 1.0 } else { 0.0 }
+}
