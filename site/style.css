@@ -26,6 +26,7 @@ html, body { background: var(--night) }
   display: grid;
   grid-template: auto minmax(15rem, 1fr) auto / minmax(0, 1fr);
   min-height: 100dvh;
+  background: var(--night);
   color: var(--small);
   outline: none;
 }
@@ -68,3 +69,52 @@ canvas { width: 100%; height: 100%; contain: size }
 
 .logbook li { margin: 0 }
 .logbook small { font: .7rem var(--font-sans); color: var(--faint) }
+
+.advice { min-height: 1.6rem; margin: 0; font-size: 1.05rem; text-align: center; overflow-wrap: anywhere }
+.advice.ready { color: #a9e892 }
+.advice.trouble { color: var(--hurt) }
+
+.controls { display: flex; justify-content: center; align-items: center; gap: .4rem 2.5rem; width: 100% }
+
+.legend { flex: 0 1 12rem; margin: 0; font-size: .85rem; color: var(--faint) }
+.legend:first-child { text-align: right }
+.legend .letters { display: block; font-size: 1.6rem }
+.letters { font-family: var(--font-heading); white-space: nowrap }
+
+.keyboard { flex: 0 0 min(100%, 29rem); display: grid; gap: 4px; user-select: none }
+.keyboard > div { display: flex; justify-content: center; gap: 4px }
+
+.key {
+  flex: 0 0 calc(10% - 3.6px);
+  min-width: 0;
+  height: 2.15rem;
+  min-height: 0;
+  padding: 0;
+  border: 0;
+  border-radius: 6px;
+  background: #232a3b;
+  color: var(--small);
+  font: 600 1.2rem/1 var(--font-heading);
+  touch-action: manipulation;
+  transition: opacity .12s, background .12s;
+}
+
+.key:active { background: #3a4560 }
+.key[data-shape=tall] { color: var(--tall); box-shadow: inset 0 3px var(--tall) }
+.key[data-shape=deep] { color: var(--deep); box-shadow: inset 0 -3px var(--deep); padding-bottom: .4rem }
+.key.blocked { opacity: .3 }
+.key.broad, .key.space { flex-basis: 18%; font: .85rem var(--font-sans) }
+.key.space { flex-basis: 50% }
+
+/* The key that the advice asks for lights up. */
+.helm:has(.advice.ready) .key.space { background: #33623a }
+.helm:has(.advice.trouble) .key[aria-label=Backspace] { background: #8c3229 }
+
+@media (max-width: 52rem) {
+  .advice { display: grid; align-items: center; min-height: 2.6rem; font-size: .95rem; line-height: 1.3rem }
+  .controls { flex-wrap: wrap; column-gap: 1rem }
+  .keyboard { flex-basis: 100%; order: 1 }
+  .key { height: 2.7rem }
+  .legend { flex: 1 1 0; font-size: .72rem; line-height: 1.25 }
+  .legend .letters { font-size: 1.1rem }
+}

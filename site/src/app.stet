@@ -1,6 +1,7 @@
 import ./game
 import ./keys
 import ./views/gauges { Gauges, Logbook }
+import ./views/helm { Helm }
 import ./views/stage { Stage }
 
 view Page() {
@@ -15,6 +16,7 @@ view Page() {
     <Stage/>
     <section class="helm" aria-label="Helm">
       <Logbook/>
+      <Helm/>
     </section>
   </main>
 }

@@ -4,8 +4,8 @@
 //     column  0         10        20        30
 //     roof    #.#L..#####.##......##..L.....L........
 //     bed     ....###.##C####C#....##.......#######C#
-import test_tabs { open_tab }
-import ./player { gauges, logbook, type_keys }
+import test_tabs { css, open_tab }
+import ./player { advice, gauges, logbook, type_keys }
 
 with test_tabs
 
@@ -49,4 +49,45 @@ test "a held letter moves once, and a held Backspace stops at the start of the w
 test "a link opens its own tunnel, and a broken one opens the first" {
   expect open_tab("/?tunnel=salt").is_visible("Salt Gallery")
   expect open_tab("/?tunnel=atlantis").is_visible("Duckling Cut")
+}
+
+test "each mistake is explained" {
+  tab = open_tab("/")
+  type_keys(tab, "boat")
+  expect advice(tab) == "Clonk! The b struck the roof. Press Backspace."
+  type_keys(tab, "<sai ")
+  expect advice(tab) == "“sai” isn’t in the word list."
+  type_keys(tab, "l")
+  expect advice(tab) == "Press Space to finish “sail”."
+  type_keys(tab, " p")
+  expect advice(tab) == "Crunch! The p scraped the rocks. Press Backspace."
+  type_keys(tab, "<on on ")
+  expect advice(tab) == "You’ve already used “on” on this voyage."
+  expect logbook(tab) == ["sail +10", "on +3"]
+}
+
+test "the keys on the screen sail the boat, and leave Enter to the game" {
+  tab = open_tab("/")
+  for key in ["s", "o", "Space", "a", "x", "Backspace", "t"] { tab.click(key) }
+  tab.press("enter")
+  expect logbook(tab) == ["so +3", "at +3"]
+  expect gauges(tab) == "4/39 1/3 0/3 5/5 21"
+}
+
+test "the page publishes each letter's shape, and dims those that the next column can't take" {
+  tab = open_tab("/")
+  expect tab.texts(css(".legend .letters")) == ["b d f h k l t", "g j p q y"]
+  expect tab.texts(css(".blocked")).join("") == "tdfhklb"
+  type_keys(tab, "s")
+  expect tab.count(css(".blocked")) == 0
+  type_keys(tab, "ail")
+  expect tab.texts(css(".blocked")).join("") == "qypgj"
+}
+
+test "the canvas describes the columns ahead" {
+  tab = open_tab("/")
+  type_keys(tab, "a s")
+  expect tab.name_of(css("canvas")).starts_with(
+    "The tunnel ahead: 2 low and deep, 3 high and deep with a lantern, 4 high and shallow,"
+  )
 }

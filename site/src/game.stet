@@ -1,5 +1,6 @@
 // The voyage in progress, and what each key does to it.
 import router
+import ./rules/advice { advise }
 import ./rules/destination { Destination }
 import ./rules/letters { Letter }
 import ./rules/phrase { Refusal }
@@ -10,9 +11,10 @@ pub var destination = first_destination()
 pub var voyage = Voyage(@destination.tunnel())
 
 // Why the draft was turned down, until the next key changes it.
-pub var refusal: Refusal? = none
+var refusal: Refusal? = none
 
 pub live score = score_of(@voyage)
+pub live advice = advise(@voyage, @refusal)
 
 fn first_destination() -> Destination {
   Destination.from_id(router.query("tunnel") else "") else :canal(:duckling)

@@ -32,10 +32,13 @@ pub fn Voyage.wake(self) -> List<u8> { @log.letters() + @draft.bytes }
 // The column that the next letter goes in.
 pub fn Voyage.position(self) -> Int { @wake().size }
 
+// The column that the draft begins in.
+pub fn Voyage.word_start(self) -> Size { @log.letters().size }
+
 pub fn Voyage.stage(self) -> Stage {
   if @knocks == knocks_to_sink { return :sunk }
   if @jammed is not none { return :jammed }
-  if @log.letters().size >= @tunnel.length() { :arrived } else { :under_way }
+  if @word_start() >= @tunnel.length() { :arrived } else { :under_way }
 }
 
 pub fn Voyage.is_over(self) -> Bool { @stage() is :arrived | :sunk }

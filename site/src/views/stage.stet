@@ -1,12 +1,17 @@
 // The canvas, and the loop that keeps it drawn.
 import browser
 import ../game
+import ../rules/advice { describe_ahead }
 import ../scene/motion { Motion }
 import ../scene/picture
 import ../scene/world { Camera }
 
 pub view Stage() {
-  <canvas role="img" aria-label="The tunnel" on.mount={await animate(element)}></canvas>
+  <canvas
+    role="img"
+    aria-label={describe_ahead(game.voyage)}
+    on.mount={await animate(element)}
+  ></canvas>
 }
 
 fn animate(canvas: HTMLCanvasElement) {
