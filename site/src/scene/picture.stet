@@ -8,6 +8,7 @@ import ./cave
 import ./inks { inks_of }
 import ./motion { Motion }
 import ./paint { Pen }
+import ./prizes
 import ./world { Camera, column_at }
 
 pub fn draw(
@@ -26,6 +27,8 @@ pub fn draw(
   cave.draw_back_wall(pen, camera, tunnel, inks)
   cave.draw_water(pen, camera, inks)
   cave.draw_rock(pen, camera, tunnel, inks)
+  prizes.draw(pen, camera, voyage, seconds)
+  prizes.draw_ruler(pen, camera, voyage)
   barges.draw(pen, camera, voyage, motion.boat_x)
   boat.draw(pen, motion, voyage.wake().get(column_at(motion.boat_x)), seconds)
   cave.draw_surface(pen, camera, seconds)

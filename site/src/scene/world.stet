@@ -10,6 +10,9 @@ pub const high_roof = -112.0
 pub const shallow_bed = 27.0
 pub const deep_bed = 76.0
 
+pub const lantern_y = -85.0
+pub const coin_y = 56.0
+
 // A camera always shows at least this much, whatever the canvas's shape.
 const least_width = 12.0 * column_width
 const least_height = 350.0

@@ -1,0 +1,68 @@
+// Reads the picture back, pixel by pixel. app.tests has a sketch of the tunnel that these sail.
+import test_tabs { BrowserTab, TestColor, css, open_tab, wait }
+import ./player { type_keys }
+import ./scene/world { Camera, middle_of }
+
+with test_tabs
+
+// A tab whose boat has come to rest.
+type Sight { tab: BrowserTab, camera: Camera }
+
+fn look_after(keys: Str, boat_column: Int) -> Sight {
+  tab = open_tab("/")
+  tab.set_frame_rate(2)
+  type_keys(tab, keys)
+  wait(3s)
+  box = tab.bounding_box(css("canvas"))
+  Sight { tab, camera: Camera.aimed_at(middle_of(boat_column), 0.26, box.width, box.height) }
+}
+
+// `x` and `y` are measured from the deck in the middle of the column.
+fn Sight.color(self, column: Int, x: F64, y: F64) -> TestColor {
+  across = (middle_of(column) + x - @camera.left) * @camera.scale
+  @tab.color_at(css("canvas"), across, (y - @camera.top) * @camera.scale)
+}
+
+fn Sight.roof(self, column: Int) -> Text {
+  if @color(column, 0.0, -82.0).r > 230 { return "L" }
+  brick = @color(column, 10.0, -54.0)
+  if brick.r > 170 { "#" } else { "." }
+}
+
+fn Sight.bed(self, column: Int) -> Text {
+  if @color(column, 4.0, 55.0).r > 150 { return "C" }
+  rock = @color(column, 0.0, 40.0)
+  if rock.r > rock.b { "#" } else { "." }
+}
+
+fn is_amber(color: TestColor) -> Bool { color.r > 200 and color.g > 160 and color.b < 150 }
+fn is_teal(color: TestColor) -> Bool { color.r < 130 and color.g > 180 and color.b > 170 }
+
+test "rock and prizes are drawn in the columns that have them" {
+  sight = look_after("sail", 3)
+  expect List.filled_by(18, at => sight.roof(at)).join("") == "#.#L..#####.##...."
+  expect List.filled_by(18, at => sight.bed(at)).join("") == "....###.##C####C#."
+}
+
+test "a tall letter raises the mast, and a deep one drops the keel" {
+  (keys, has_mast, has_keel) = each(("at", true, false), ("up", false, true), ("an", false, false))
+  sight = look_after(keys, 1)
+  expect [-1.0, 0.0, 1.0].any(x => is_amber(sight.color(1, x, -60.0))) == has_mast
+  expect is_teal(sight.color(1, 0.0, 38.0)) == has_keel
+}
+
+test "letters stand in their own columns, and reach past the rock on either side" {
+  sight = look_after("a little grey duck", 14)
+  expect is_teal(sight.color(10, 11.0, 30.0))
+  expect is_amber(sight.color(11, 12.0, -66.0))
+}
+
+test "a coin is gone once it's caught, and stays if it's missed" {
+  expect look_after("a little grey duck", 14).bed(10) == "."
+  expect look_after("a little grow duck", 14).bed(10) == "C"
+}
+
+test "a lantern is lit only if it's caught" {
+  expect look_after("sail on", 5).color(3, 4.0, -91.0).g > 220
+  expect look_after("same on", 5).color(3, 4.0, -91.0).g < 160
+}
