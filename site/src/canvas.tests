@@ -1,6 +1,7 @@
 // Reads the picture back, pixel by pixel. app.tests has a sketch of the tunnel that these sail.
 import test_tabs { BrowserTab, TestColor, css, open_tab, wait }
 import ./player { type_keys }
+import ./scene/motion { looking_ahead }
 import ./scene/world { Camera, middle_of }
 
 with test_tabs
@@ -14,7 +15,10 @@ fn look_after(keys: Str, boat_column: Int) -> Sight {
   type_keys(tab, keys)
   wait(3s)
   box = tab.bounding_box(css("canvas"))
-  Sight { tab, camera: Camera.aimed_at(middle_of(boat_column), 0.26, box.width, box.height) }
+  Sight {
+    tab,
+    camera: Camera.aimed_at(middle_of(boat_column), looking_ahead, box.width, box.height),
+  }
 }
 
 // `x` and `y` are measured from the deck in the middle of the column.

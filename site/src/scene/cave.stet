@@ -5,14 +5,15 @@ import ../rules/tunnel { Tunnel }
 import ./inks { RockInks }
 import ./paint { Pen }
 import ./world {
-  Camera, column_width, deep_bed, high_roof, left_of, low_roof, scatter, shallow_bed, waterline,
+  Camera, column_width, deep_bed, high_roof, left_of, low_roof, scatter, shallow_bed, vault_top,
+  waterline,
 }
 
 const course_height = 20.0
 
 // Every other column is a little paler, which makes them easy to count.
 pub fn draw_back_wall(pen: Pen, camera: Camera, tunnel: Tunnel, inks: RockInks) {
-  paint.box(pen, inks.wall, 0.0, high_roof, left_of(tunnel.length()), deep_bed - high_roof)
+  paint.box(pen, inks.wall, 0.0, vault_top, left_of(tunnel.length()), deep_bed - vault_top)
   for at in camera.columns(tunnel.length()) {
     if at % 2 == 1 { continue }
     paint.box(pen, "#ffffff08", left_of(at), high_roof, column_width, waterline - high_roof)
@@ -60,7 +61,7 @@ pub fn draw_rock(pen: Pen, camera: Camera, tunnel: Tunnel, inks: RockInks) {
 // Lays courses of stone from the vault down to `bottom`.
 fn draw_roof(pen: Pen, at: Int, bottom: F64, inks: RockInks) {
   x = left_of(at)
-  var y = high_roof - course_height, course = 0
+  var y = vault_top, course = 0
   paint.box(pen, inks.earth, x, y, column_width, bottom - y - 2.0)
   while y < bottom {
     stones = 1 + (at + course) % 2

@@ -4,8 +4,8 @@ import ../rules/voyage { Voyage }
 import ./world { column_at, middle_of }
 
 // How far across the view the boat is kept. It looks ahead on the way, and back once it arrives.
-const looking_ahead = 0.26
-const looking_back = 0.66
+pub const looking_ahead = 0.32
+const looking_back = 0.72
 
 pub data Motion {
   boat_x: F64 = middle_of(-1),

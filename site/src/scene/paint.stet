@@ -53,12 +53,12 @@ pub fn glow(pen: Pen, rgb: Str, strength: F64, x: F64, y: F64, radius: F64) {
   pen.fill_rect(x - radius, y - radius, radius * 2.0, radius * 2.0)
 }
 
-pub fn label(pen: Pen, color: Str, font: Str, text: Str, x: F64, y: F64) {
+pub fn label(pen: Pen, color: Str, font: Str, text: Str, x: F64, y: F64, max_width: F64 = 1000.0) {
   pen.fill_style = color
   pen.font = font
   pen.text_align = :center
   pen.text_baseline = :middle
-  pen.fill_text(text, x, y)
+  pen.fill_text(text, x, y, max_width)
 }
 
 // Draws with the origin moved, and afterward puts the pen back as it was.

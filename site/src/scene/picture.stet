@@ -5,11 +5,13 @@ import ../rules/voyage { Voyage }
 import ./barges
 import ./boat
 import ./cave
+import ./hill
 import ./inks { inks_of }
 import ./motion { Motion }
 import ./paint { Pen }
 import ./prizes
-import ./world { Camera, column_at }
+import ./sky
+import ./world { Camera, column_at, left_of }
 
 pub fn draw(
   pen: Pen,
@@ -23,9 +25,11 @@ pub fn draw(
   pen.set_transform(scale, 0, 0, scale, -camera.left * scale, -camera.top * scale)
   (tunnel, inks) = (voyage.tunnel, inks_of(destination.rock()))
 
-  paint.box(pen, inks.earth, camera.left, camera.top, camera.width, camera.height)
+  sky.draw(pen, camera, (motion.camera_x / left_of(tunnel.length())).clamp(0.0, 1.0), seconds)
+  hill.draw_banks(pen, camera, tunnel.length(), destination.title(), seconds)
   cave.draw_back_wall(pen, camera, tunnel, inks)
   cave.draw_water(pen, camera, inks)
+  hill.draw(pen, camera, tunnel.length(), inks)
   cave.draw_rock(pen, camera, tunnel, inks)
   prizes.draw(pen, camera, voyage, seconds)
   prizes.draw_ruler(pen, camera, voyage)

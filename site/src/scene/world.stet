@@ -7,6 +7,7 @@ pub const waterline = 11.0
 
 pub const low_roof = -52.0
 pub const high_roof = -112.0
+pub const vault_top = -132.0
 pub const shallow_bed = 27.0
 pub const deep_bed = 76.0
 
@@ -14,7 +15,6 @@ pub const lantern_y = -85.0
 pub const coin_y = 56.0
 
 // A camera always shows at least this much, whatever the canvas's shape.
-const least_width = 12.0 * column_width
 const least_height = 350.0
 const least_bottom = 126.0
 
@@ -38,7 +38,9 @@ pub data Camera { left: F64, top: F64, width: F64, height: F64, scale: F64 }
 
 // Puts `x` this `share` of the way across the view.
 pub fn Camera.aimed_at(x: F64, share: F64, pixels_wide: F64, pixels_high: F64) -> Camera {
-  scale = min(pixels_wide / least_width, pixels_high / least_height)
+  // A phone shows fewer columns than a wide screen, so that its letters can still be read.
+  columns = (pixels_wide / pixels_high * 11.0).clamp(13.0, 25.0)
+  scale = min(pixels_wide / (columns * column_width), pixels_high / least_height)
   (width, height) = (pixels_wide / scale, pixels_high / scale)
   bottom = least_bottom + (height - least_height) * 0.2
   Camera { left: x - width * share, top: bottom - height, width, height, scale }
