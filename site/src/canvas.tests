@@ -70,3 +70,16 @@ test "a lantern is lit only if it's caught" {
   expect look_after("sail on", 5).color(3, 4.0, -91.0).g > 220
   expect look_after("same on", 5).color(3, 4.0, -91.0).g < 160
 }
+
+test "the map shows the whole tunnel, and grays a prize that was missed" {
+  sight = look_after("a little grow duck", 14)
+  camera = sight.camera
+  coins = [10, 15, 37].map(column => {
+    x = camera.width / 2.0 + F64(column - 19) * 11.0
+    is_teal(
+      sight.tab.color_at(css("canvas"), x * camera.scale, (camera.height - 14.0) * camera.scale)
+    )
+  })
+
+  expect coins == [false, true, true]
+}

@@ -8,6 +8,7 @@ import ./cave
 import ./hill
 import ./inks { inks_of }
 import ./motion { Motion }
+import ./overview
 import ./paint { Pen }
 import ./prizes
 import ./sky
@@ -37,4 +38,5 @@ pub fn draw(
   boat.draw(pen, motion, voyage.wake().get(column_at(motion.boat_x)), seconds)
   cave.draw_surface(pen, camera, seconds)
   barges.draw_jam(pen, voyage)
+  overview.draw(pen, camera, voyage, motion.boat_x, inks)
 }
