@@ -16,8 +16,8 @@
 
 html, body { background: var(--night) }
 
-.tall { color: var(--tall) }
-.deep { color: var(--deep) }
+[data-shape=tall] { color: var(--tall) }
+[data-shape=deep] { color: var(--deep) }
 .damaged { color: var(--hurt) }
 
 /* The frame: a header, the canvas with all the room that's left, and the helm. */
@@ -53,7 +53,15 @@ canvas { width: 100%; height: 100%; contain: size }
 
 /* The helm */
 
-.helm { display: grid; justify-items: center; align-content: start; gap: .5rem; padding: .7rem .5rem }
+.helm {
+  display: grid;
+  grid-template-columns: minmax(0, 1fr);
+  justify-items: center;
+  align-content: start;
+  gap: .5rem;
+  min-height: 14.9rem;
+  padding: .7rem .5rem;
+}
 
 .logbook {
   display: flex;
@@ -117,4 +125,36 @@ canvas { width: 100%; height: 100%; contain: size }
   .key { height: 2.7rem }
   .legend { flex: 1 1 0; font-size: .72rem; line-height: 1.25 }
   .legend .letters { font-size: 1.1rem }
+}
+
+/* The end of a voyage */
+
+.ending {
+  display: grid;
+  grid-template-columns: 1fr auto 1fr;
+  align-items: center;
+  gap: 1rem 3rem;
+  width: min(100%, 68rem);
+  padding: 1rem .5rem 0;
+}
+
+.ending h2 { margin: 0; font-size: 1.8rem; color: inherit }
+.ending :is(p, figcaption, small) { margin: 0; font-size: .9rem; color: var(--faint) }
+.ending .row { justify-content: center; margin-top: .3rem }
+.ending figure { margin: 0 }
+.ending blockquote { margin: .3rem 0; padding: 0; border: 0; color: inherit; font: 1.25rem/1.25 var(--font-heading) }
+
+.tally, .wreck { display: grid; grid-template-columns: 1fr; justify-items: center; gap: .45rem; text-align: center }
+
+.awards { justify-self: end; margin: 0; padding: 0; list-style: none; color: var(--faint) }
+.awards li { display: flex; align-items: center; gap: .6rem; margin: .4rem 0 }
+.awards svg { width: 1.5rem; height: 1.5rem }
+.earned { color: var(--small) }
+.earned svg { color: var(--tall); fill: var(--tall) }
+
+@media (max-width: 60rem) {
+  .ending { grid-template-columns: 1fr; justify-items: center; gap: .6rem; padding-top: 0; text-align: center }
+  .ending h2 { font-size: 1.5rem }
+  .awards { display: flex; gap: 1rem; justify-self: center; font-size: .8rem }
+  .awards li { flex-direction: column; gap: .1rem; margin: 0 }
 }

@@ -1,5 +1,6 @@
 import ./game
 import ./keys
+import ./views/ending { Ending }
 import ./views/gauges { Gauges, Logbook }
 import ./views/helm { Helm }
 import ./views/stage { Stage }
@@ -13,10 +14,10 @@ view Page() {
       </hgroup>
       <Gauges/>
     </header>
-    <Stage/>
+    <Stage key={game.launches}/>
     <section class="helm" aria-label="Helm">
       <Logbook/>
-      <Helm/>
+      if game.voyage.is_over() { <Ending/> } else { <Helm/> }
     </section>
   </main>
 }

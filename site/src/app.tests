@@ -4,13 +4,13 @@
 //     column  0         10        20        30
 //     roof    #.#L..#####.##......##..L.....L........
 //     bed     ....###.##C####C#....##.......#######C#
-import test_tabs { css, open_tab }
-import ./player { advice, gauges, logbook, type_keys }
+import test_tabs { css }
+import ./player { advice, gauges, logbook, open_game, type_keys }
 
 with test_tabs
 
 test "the gauges and the logbook follow what's typed" {
-  tab = open_tab("/")
+  tab = open_game()
   expect gauges(tab) == "0/39 0/3 0/3 5/5 0" and logbook(tab).is_empty()
   type_keys(tab, "boat on a ")
   expect logbook(tab).is_empty()
@@ -20,7 +20,7 @@ test "the gauges and the logbook follow what's typed" {
 }
 
 test "Enter finishes a word, Escape drops one, and capitals count" {
-  tab = open_tab("/")
+  tab = open_game()
   type_keys(tab, "SO")
   tab.press("enter")
   type_keys(tab, "all")
@@ -30,13 +30,13 @@ test "Enter finishes a word, Escape drops one, and capitals count" {
 }
 
 test "the browser's shortcuts and other keys don't move the boat" {
-  tab = open_tab("/")
+  tab = open_game()
   for key in ["ctrl+l", "meta+r", "alt+d", "7", "left"] { tab.press(key) }
   expect gauges(tab) == "0/39 0/3 0/3 5/5 0"
 }
 
 test "a held letter moves once, and a held Backspace stops at the start of the word" {
-  tab = open_tab("/")
+  tab = open_game()
   type_keys(tab, "sail ")
   tab.key_down("o")
   tab.key_repeat("o")
@@ -47,12 +47,12 @@ test "a held letter moves once, and a held Backspace stops at the start of the w
 }
 
 test "a link opens its own tunnel, and a broken one opens the first" {
-  expect open_tab("/?tunnel=salt").is_visible("Salt Gallery")
-  expect open_tab("/?tunnel=atlantis").is_visible("Duckling Cut")
+  expect open_game(address: "/?tunnel=salt").is_visible("Salt Gallery")
+  expect open_game(address: "/?tunnel=atlantis").is_visible("Duckling Cut")
 }
 
 test "each mistake is explained" {
-  tab = open_tab("/")
+  tab = open_game()
   type_keys(tab, "boat")
   expect advice(tab) == "Clonk! The b struck the roof. Press Backspace."
   type_keys(tab, "<sai ")
@@ -67,7 +67,7 @@ test "each mistake is explained" {
 }
 
 test "the keys on the screen sail the boat, and leave Enter to the game" {
-  tab = open_tab("/")
+  tab = open_game()
   for key in ["s", "o", "Space", "a", "x", "Backspace", "t"] { tab.click(key) }
   tab.press("enter")
   expect logbook(tab) == ["so +3", "at +3"]
@@ -75,7 +75,7 @@ test "the keys on the screen sail the boat, and leave Enter to the game" {
 }
 
 test "the page publishes each letter's shape, and dims those that the next column can't take" {
-  tab = open_tab("/")
+  tab = open_game()
   expect tab.texts(css(".legend .letters")) == ["b d f h k l t", "g j p q y"]
   expect tab.texts(css(".blocked")).join("") == "tdfhklb"
   type_keys(tab, "s")
@@ -85,7 +85,7 @@ test "the page publishes each letter's shape, and dims those that the next colum
 }
 
 test "the canvas describes the columns ahead" {
-  tab = open_tab("/")
+  tab = open_game()
   type_keys(tab, "a s")
   expect tab.name_of(css("canvas")).starts_with(
     "The tunnel ahead: 2 low and deep, 3 high and deep with a lantern, 4 high and shallow,"

@@ -1,6 +1,6 @@
 // Reads the picture back, pixel by pixel. app.tests has a sketch of the tunnel that these sail.
-import test_tabs { BrowserTab, TestColor, css, open_tab, wait }
-import ./player { type_keys }
+import test_tabs { BrowserTab, TestColor, css, wait }
+import ./player { open_game, type_keys }
 import ./scene/motion { looking_ahead }
 import ./scene/world { Camera, middle_of }
 
@@ -10,8 +10,7 @@ with test_tabs
 type Sight { tab: BrowserTab, camera: Camera }
 
 fn look_after(keys: Str, boat_column: Int) -> Sight {
-  tab = open_tab("/")
-  tab.set_frame_rate(2)
+  tab = open_game()
   type_keys(tab, keys)
   wait(3s)
   box = tab.bounding_box(css("canvas"))

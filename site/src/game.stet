@@ -1,7 +1,7 @@
 // The voyage in progress, and what each key does to it.
 import router
 import ./rules/advice { advise }
-import ./rules/destination { Destination }
+import ./rules/destination { Destination, uncharted_count }
 import ./rules/letters { Letter }
 import ./rules/phrase { Refusal }
 import ./rules/score { score_of }
@@ -9,6 +9,9 @@ import ./rules/voyage { Voyage }
 
 pub var destination = first_destination()
 pub var voyage = Voyage(@destination.tunnel())
+
+// Counts the voyages that have been started, so that each gets a fresh scene.
+pub var launches = 0
 
 // Why the draft was turned down, until the next key changes it.
 var refusal: Refusal? = none
@@ -19,6 +22,32 @@ pub live advice = advise(@voyage, @refusal)
 fn first_destination() -> Destination {
   Destination.from_id(router.query("tunnel") else "") else :canal(:duckling)
 }
+
+pub fn sail_to(next: Destination) {
+  @destination = next
+  @voyage = Voyage(next.tunnel())
+  @refusal = none
+  @launches += 1
+  router.replace("?tunnel={next.id()}")
+  take_focus()
+}
+
+pub fn sail_uncharted() { sail_to(:uncharted(1 + Random.below(uncharted_count))) }
+
+pub fn start_over() { sail_to(copy @destination) }
+
+pub fn go_on() {
+  if @voyage.stage() == :sunk {
+    start_over()
+  } else if @destination is :canal(stop) and stop.next() is some(next) {
+    sail_to(:canal(next))
+  } else {
+    sail_uncharted()
+  }
+}
+
+// Takes the focus back from a button, so that the next Space or Enter doesn't press it.
+pub fn take_focus() { Window.focus("game") }
 
 pub fn type_letter(letter: Letter) {
   @voyage.type_letter(letter)

@@ -2,14 +2,22 @@
 import ./game
 import ./rules/letters { letter_for_key }
 
+// Enter leaves an ending, but not at first, since a fast typist may still be typing.
+var can_leave_ending = false
+
+task pause_at_ending {
+  restart on game.voyage.is_over()
+
+  @can_leave_ending = false
+  await sleep(800ms)
+  @can_leave_ending = game.voyage.is_over()
+}
+
 pub fn press(event: KeyEvent) {
   if not steer(event) { return }
   event.prevent_default()
-  take_focus()
+  game.take_focus()
 }
-
-// Takes the focus back from a button, so that the next Space or Enter doesn't press it.
-pub fn take_focus() { Window.focus("game") }
 
 // Returns false for a key that the browser should have.
 fn steer(event: KeyEvent) -> Bool {
@@ -22,7 +30,7 @@ fn steer(event: KeyEvent) -> Bool {
     "Backspace" => if has_draft or not event.repeat { game.back_up() }
     "Escape" => game.drop_draft()
     " " if has_draft or event.target_is_self => game.finish_word()
-    "Enter" if event.target_is_self => game.finish_word()
+    "Enter" if event.target_is_self => if not event.repeat { enter() }
     else => {
       letter = letter_for_key(event.key) else return false
       if not event.repeat { game.type_letter(letter) }
@@ -30,4 +38,8 @@ fn steer(event: KeyEvent) -> Bool {
   }
 
   true
+}
+
+fn enter() {
+  if @can_leave_ending { game.go_on() } else { game.finish_word() }
 }

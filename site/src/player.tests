@@ -1,5 +1,16 @@
 // What page tests do with a tab, and read back from it.
-import test_tabs { BrowserTab, css }
+import test_tabs { BrowserTab, css, open_tab }
+
+// Two ways through the first tunnel. The second misses one lantern and one coin.
+pub const diggers_words = "a little grey duck paddles under the low bridge "
+pub const own_words = "sailors swap swamp canoe is slow or never moves "
+
+// Few frames are drawn, which keeps the tests quick.
+pub fn open_game(address: Str = "/") -> BrowserTab {
+  tab = open_tab(address)
+  tab.set_frame_rate(2)
+  tab
+}
 
 // Presses these keys in turn, where < is Backspace.
 pub fn type_keys(tab: BrowserTab, keys: Str) {

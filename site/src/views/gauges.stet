@@ -10,10 +10,10 @@ pub view Gauges() {
     <div>
       <dt>"Lengths"</dt><dd>"{min(game.voyage.position(), tunnel.length())}/{tunnel.length()}"</dd>
     </div>
-    <div class="tall">
+    <div data-shape="tall">
       <dt>"Lanterns"</dt><dd>"{game.score.lanterns}/{count_offered(tunnel, :lantern)}"</dd>
     </div>
-    <div class="deep">
+    <div data-shape="deep">
       <dt>"Coins"</dt><dd>"{game.score.coins}/{count_offered(tunnel, :coin)}"</dd>
     </div>
     <div class.damaged={hull < knocks_to_sink}>

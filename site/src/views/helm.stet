@@ -1,7 +1,6 @@
 // The controls under the canvas. The keyboard is also the published chart of the letters' shapes.
 import icons { Icon }
 import ../game
-import ../keys
 import ../rules/letters { Letter, Shape, shape_of }
 
 pub view Helm() {
@@ -18,22 +17,39 @@ view Legend(shape: Shape, children: view()) {
 }
 
 view ShapeLetters(shape: Shape) {
-  <b class="letters {shape.name}">{shape.letters().map(it => "{Char(it)}").join(" ")}</b>
+  <b class="letters" data-shape={shape.name}>{shape.letters().map(it => "{Char(it)}").join(" ")}</b>
 }
 
 // Its keys are left out of the tab order, since anyone who has a Tab key has the real ones.
 view Keyboard() {
-  <div class="keyboard" role="group" aria-label="Keyboard" on.click={keys.take_focus()}>
+  <div class="keyboard" role="group" aria-label="Keyboard">
     <div><Keys letters="qwertyuiop"/></div>
     <div><Keys letters="asdfghjkl"/></div>
     <div>
       <Keys letters="zxcvbnm"/>
-      <button class="key broad" tabindex="-1" aria-label="Backspace" on.click={game.back_up()}>
+      <button
+        class="key broad"
+        tabindex="-1"
+        aria-label="Backspace"
+        on.click={
+          game.back_up()
+          game.take_focus()
+        }
+      >
         <Icon name={icons.delete}/>
       </button>
     </div>
     <div>
-      <button class="key space" tabindex="-1" on.click={game.finish_word()}>"Space"</button>
+      <button
+        class="key space"
+        tabindex="-1"
+        on.click={
+          game.finish_word()
+          game.take_focus()
+        }
+      >
+        "Space"
+      </button>
     </div>
   </div>
 }
@@ -51,7 +67,10 @@ view Key(letter: Letter) {
     data-shape={shape.name}
     class.blocked={not fits}
     tabindex="-1"
-    on.click={game.type_letter(letter)}
+    on.click={
+      game.type_letter(letter)
+      game.take_focus()
+    }
   >
     "{Char(letter)}"
   </button>

@@ -1,0 +1,56 @@
+// app.tests has a sketch of the tunnel that these sail.
+import test_tabs { css, wait }
+import ./player { diggers_words, gauges, open_game, own_words, type_keys }
+
+with test_tabs
+
+test "arriving shows the score, the stars, and the words that were hidden until then" {
+  tab = open_game()
+  expect tab.count(css("blockquote")) == 0
+  type_keys(tab, own_words)
+  expect tab.is_visible("Daylight! You scored 194.")
+  expect tab.is_visible("Words 114 + lanterns 30 + coins 50")
+  expect tab.texts(css(".awards .earned")) == ["Got through", "Not one knock"]
+  expect tab.texts(css("blockquote")) == [diggers_words.trim()]
+  expect tab.is_visible("That scores 238. You’re 44 behind.")
+}
+
+test "the diggers can be matched, or beaten with longer words" {
+  tab = open_game()
+  type_keys(tab, diggers_words)
+  expect tab.is_visible("That scores 238. You matched them.")
+  tab.click("Sail it again")
+  expect gauges(tab) == "0/39 0/3 0/3 5/5 0"
+  type_keys(tab, "sailors swap swamp universally withdrawing a ")
+  expect tab.is_visible("That scores 238. You beat them by 68!")
+}
+
+test "Enter goes on to the next tunnel, but not when it's pressed twice in a hurry" {
+  tab = open_game()
+  type_keys(tab, diggers_words)
+  tab.press("enter")
+  type_keys(tab, " <")
+  expect tab.is_visible("Daylight! You scored 238.")
+  wait(1s)
+  tab.press("enter")
+  expect tab.is_visible("Miller’s Arch") and tab.address() == "/?tunnel=miller"
+}
+
+test "five knocks sink the boat, and it can set off again" {
+  tab = open_game()
+  type_keys(tab, "so b<b<b<b<b")
+  expect tab.is_visible("Glug, glug, glug.") and tab.count(css("blockquote")) == 0
+  expect gauges(tab) == "2/39 0/3 0/3 0/5 3"
+  tab.click("Try again")
+  type_keys(tab, "so")
+  tab.press("enter")
+  expect gauges(tab) == "2/39 0/3 0/3 5/5 3"
+}
+
+test "uncharted tunnels follow the last one on the canal" {
+  tab = open_game(address: "/?tunnel=dark")
+  type_keys(tab, "every journey through darkness ends in morning ")
+  type_keys(tab, "so type bravely captain for day is near ")
+  tab.click("Next tunnel")
+  expect tab.has_text(css("hgroup"), "Uncharted no. ")
+}

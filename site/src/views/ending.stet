@@ -1,0 +1,77 @@
+// Takes the helm's place when the voyage is over.
+import icons { Icon }
+import ../game
+import ../rules/column { Prize }
+import ../rules/letters { shape_of }
+import ../rules/score { Star, diggers_score, stars_of }
+import ../rules/voyage { knocks_to_sink }
+
+pub view Ending() {
+  if game.voyage.stage() == :arrived { <Arrival/> } else { <Wreck/> }
+}
+
+view Wreck() {
+  <div class="ending wreck">
+    <h2 role="alert">"Glug, glug, glug."</h2>
+    <p>"That was knock number {knocks_to_sink}. A dimmed key won’t fit the next column."</p>
+    <button class="primary" on.click={game.start_over()}>"Try again"</button>
+    <small>"or press Enter"</small>
+  </div>
+}
+
+view Arrival() {
+  total = game.score.total()
+  par = diggers_score(game.voyage.tunnel).total()
+
+  <div class="ending">
+    <Stars/>
+    <div class="tally">
+      <h2 role="alert">"Daylight! You scored {total}."</h2>
+      <p>{breakdown()}</p>
+      <div class="row">
+        <button on.click={game.start_over()}>"Sail it again"</button>
+        <button class="primary" on.click={game.go_on()}>
+          "Next tunnel"<Icon name={icons.corner_down_left}/>
+        </button>
+      </div>
+    </div>
+    <figure>
+      <figcaption>"The diggers carved it around"</figcaption>
+      <Inscription/>
+      <p class="verdict">"That scores {par}. {verdict(total - par)}"</p>
+    </figure>
+  </div>
+}
+
+fn breakdown() -> Text {
+  lanterns = game.score.lanterns * Prize.lantern.points
+  coins = game.score.coins * Prize.coin.points
+  "Words {game.score.word_points} + lanterns {lanterns} + coins {coins}"
+}
+
+fn verdict(lead: Int) -> Text {
+  if lead == 0 { return "You matched them." }
+  if lead > 0 { "You beat them by {lead}!" } else { "You’re {-lead} behind." }
+}
+
+view Stars() {
+  earned = stars_of(game.voyage)
+
+  <ul class="awards">
+    for star in Star.all {
+      <li class.earned={earned.has(star)}>
+        <Icon name={icons.star}/>
+        if not earned.has(star) { <span class="sr-only">"Missed: "</span> }
+        {star.title}
+      </li>
+    }
+  </ul>
+}
+
+view Inscription() {
+  <blockquote>
+    for i, letter in game.voyage.tunnel.route.words.join(" ").bytes key i {
+      <span data-shape={shape_of(letter).name}>"{Char(letter)}"</span>
+    }
+  </blockquote>
+}
