@@ -13,6 +13,10 @@ fn look_after(keys: Str, boat_column: Int) -> Sight {
   tab = open_game()
   type_keys(tab, keys)
   wait(3s)
+  look(tab, boat_column)
+}
+
+fn look(tab: BrowserTab, boat_column: Int) -> Sight {
   box = tab.bounding_box(css("canvas"))
   Sight {
     tab,
@@ -81,4 +85,14 @@ test "the map shows the whole tunnel, and grays a prize that was missed" {
   })
 
   expect coins == [false, true, true]
+}
+
+test "with reduced motion, the boat is in place by the next frame" {
+  tab = open_game()
+  tab.set_reduced_motion(true)
+  tab.set_frame_rate(30)
+  wait(500ms)
+  type_keys(tab, "sailors swap")
+  wait(40ms)
+  expect is_teal(look(tab, 10).color(10, 0.0, 38.0))
 }

@@ -32,9 +32,9 @@ fn draw_lantern(pen: Pen, x: F64, is_lit: Bool, seconds: F64) {
   })
 }
 
-pub fn draw_coin(pen: Pen, x: F64, seconds: F64, y: F64 = coin_y) {
-  paint.glow(pen, "120 255 225", 0.6, x, y, 30.0)
-  paint.moved(pen, x, y, () => {
+fn draw_coin(pen: Pen, x: F64, seconds: F64) {
+  paint.glow(pen, "120 255 225", 0.6, x, coin_y, 30.0)
+  paint.moved(pen, x, coin_y, () => {
     pen.scale(0.8 + (seconds * 2.0).sin() * 0.2, 1)
     paint.disc(pen, "#c98f1b", 0.0, 0.0, 12.0)
     paint.disc(pen, "#ffe066", 0.0, 0.0, 9.8)

@@ -2,9 +2,8 @@
 import browser
 import ../game
 import ../rules/advice { describe_ahead }
-import ../scene/motion { Motion }
-import ../scene/picture
-import ../scene/world { Camera }
+import ../rules/events { events_between }
+import ../scene/picture { Picture }
 
 pub view Stage() {
   <canvas
@@ -16,23 +15,29 @@ pub view Stage() {
 
 fn animate(canvas: HTMLCanvasElement) {
   pen = canvas.get_context("2d") else return
-  var motion = Motion {}, last_frame = await Window.next_frame()
+  var picture = Picture(), seen = game.voyage
+  var last_frame: F64? = none
   loop {
     now = await Window.next_frame()
-    motion.follow(game.voyage, (now - last_frame) / 1000.0)
+    events = events_between(seen, game.voyage)
+    if Window.matches_media("(prefers-reduced-motion: reduce)") {
+      picture.settle(game.voyage)
+    } else {
+      picture.advance(game.voyage, events, (now - (last_frame else now)) / 1000.0)
+    }
+
+    fit_to_screen(canvas)
+    picture.draw(pen, game.destination, game.voyage)
+    seen = game.voyage
     last_frame = now
-    (width, height) = fit_to_screen(canvas)
-    camera = Camera.aimed_at(motion.camera_x, motion.camera_share, width, height)
-    picture.draw(pen, camera, game.destination, game.voyage, motion, now / 1000.0)
   }
 }
 
-// Gives the canvas one pixel for each of the screen's, and returns its size.
-fn fit_to_screen(canvas: HTMLCanvasElement) -> (F64, F64) {
+// Gives the canvas one pixel for each of the screen's, up to twice its size in CSS.
+fn fit_to_screen(canvas: HTMLCanvasElement) {
   ratio = min(window.device_pixel_ratio, 2.0)
   width = (F64(canvas.client_width) * ratio).to_int_clamped(1, 8192)
   height = (F64(canvas.client_height) * ratio).to_int_clamped(1, 8192)
   if canvas.width != width { canvas.width = width }
   if canvas.height != height { canvas.height = height }
-  (F64(width), F64(height))
 }

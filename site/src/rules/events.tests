@@ -1,0 +1,18 @@
+import ./helpers { sail }
+
+fn happenings(before: Str, then: Str) -> List<Happening> {
+  events_between(sail(before), sail("{before}{then}")).map(event => event.what)
+}
+
+test "several keys between two frames are all reported" {
+  expect happenings("", "ah ")
+    == [Happening.moved(:small), :moved(:tall), :caught(:lantern), :finished_word(3)]
+}
+
+test "knocks and endings are reported once" {
+  expect happenings("g<g<g<g<", "g") == [Happening.knocked(:deep), :sank]
+  expect happenings("a low bridge", " ") == [Happening.finished_word(21), :arrived]
+  expect happenings(each("g", "a low bridge "), "x").is_empty()
+}
+
+test "backing up reports nothing" { expect happenings("ah so", "<<<<").is_empty() }
