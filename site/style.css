@@ -51,6 +51,16 @@ canvas { width: 100%; height: 100%; contain: size }
 .gauges dt { font-size: .68rem; letter-spacing: .08em; text-transform: uppercase; color: var(--faint) }
 .gauges dd { margin: 0; font-size: 1.2rem; font-weight: 700; line-height: 1.2; font-variant-numeric: tabular-nums }
 
+hgroup, .tools { flex: 1 1 0 }
+.tools { display: flex; justify-content: end }
+
+@media (max-width: 60rem) {
+  #game > header { padding: .4rem .75rem; gap: .2rem }
+  h1 { font-size: 1.05rem; white-space: nowrap }
+  .gauges { order: 1; flex-basis: 100%; justify-content: space-around; gap: 0 }
+  .gauges dd { font-size: 1rem }
+}
+
 /* The helm */
 
 .helm {
@@ -158,3 +168,37 @@ canvas { width: 100%; height: 100%; contain: size }
   .awards { display: flex; gap: 1rem; justify-self: center; font-size: .8rem }
   .awards li { flex-direction: column; gap: .1rem; margin: 0 }
 }
+
+/* Dialogs */
+
+.panel { width: min(50rem, 100% - 1.5rem); max-width: none; background: var(--panel); color: var(--small) }
+.panel header { display: flex; align-items: center; justify-content: space-between }
+.panel h2 { margin: 0; font-size: 1.5rem }
+.panel h3 { margin: 1.1rem 0 0; font-size: 1.1rem }
+.panel p { margin: .4rem 0; color: var(--faint) }
+
+.tunnels { display: grid; grid-template-columns: repeat(auto-fill, minmax(min(10.5rem, 45%), 1fr)); gap: .6rem; margin-top: .6rem }
+
+.tunnels button {
+  display: grid;
+  align-content: space-between;
+  gap: .2rem;
+  padding: .6rem;
+  border: 1px solid var(--line);
+  border-radius: 8px;
+  background: var(--night);
+  font-size: .9rem;
+  text-align: left;
+}
+
+.tunnels button:hover { border-color: var(--faint) }
+.tunnels button[aria-current] { border-color: var(--tall) }
+.tunnels small { color: var(--faint) }
+.stars { color: var(--tall); font-size: 1rem }
+
+.profile { width: 100%; height: 1.8rem; border-radius: 3px; fill: var(--night); shape-rendering: crispEdges }
+[data-rock=brick] { background: #a2583f }
+[data-rock=moss] { background: #5d8050 }
+[data-rock=slate] { background: #667299 }
+[data-rock=salt] { background: #b17694 }
+[data-rock=ice] { background: #5f9cc7 }

@@ -4,6 +4,7 @@ import ./views/ending { Ending }
 import ./views/gauges { Gauges, Logbook }
 import ./views/helm { Helm }
 import ./views/stage { Stage }
+import ./views/toolbar { Toolbar }
 
 view Page() {
   <main id="game" class="dark" tabindex="-1" autofocus on.keydown={keys.press(event)}>
@@ -13,6 +14,7 @@ view Page() {
         <p>{game.destination.title()}</p>
       </hgroup>
       <Gauges/>
+      <Toolbar/>
     </header>
     <Stage key={game.launches}/>
     <section class="helm" aria-label="Helm">

@@ -4,8 +4,10 @@ import ./rules/advice { advise }
 import ./rules/destination { Destination, uncharted_count }
 import ./rules/letters { Letter }
 import ./rules/phrase { Refusal }
-import ./rules/score { score_of }
+import ./rules/records { Best }
+import ./rules/score { score_of, stars_of }
 import ./rules/voyage { Voyage }
+import ./saved
 
 pub var destination = first_destination()
 pub var voyage = Voyage(@destination.tunnel())
@@ -20,7 +22,8 @@ pub live score = score_of(@voyage)
 pub live advice = advise(@voyage, @refusal)
 
 fn first_destination() -> Destination {
-  Destination.from_id(router.query("tunnel") else "") else :canal(:duckling)
+  Destination.from_id(router.query("tunnel") else "")
+    else :canal(saved.records.first_unfinished() else :duckling)
 }
 
 pub fn sail_to(next: Destination) {
@@ -55,7 +58,11 @@ pub fn type_letter(letter: Letter) {
 }
 
 pub fn finish_word() {
+  if @voyage.is_over() { return }
   @voyage.finish_word() catch reason { @refusal = reason }
+  if @voyage.stage() == :arrived {
+    saved.note(@destination, Best { score: @score.total(), stars: stars_of(@voyage).size })
+  }
 }
 
 pub fn back_up() {

@@ -1,0 +1,28 @@
+// The best that the player has done in each tunnel.
+import json { Json }
+import ./canal { Stop }
+
+pub type StarCount = Int where 0 <= it <= 3
+
+pub data Best { score: Int = 0, stars: StarCount = 0 }
+pub Best is Json
+
+// The keys are the ids of destinations.
+pub data Records { bests: Map<Text, Best> = Map() }
+pub Records is Json
+
+pub fn Records.best(self, id: Str) -> Best { @bests.get(id) else Best {} }
+
+// The best score and the most stars may come from different voyages.
+pub fn Records.note(edit self, id: Str, latest: Best) {
+  claim @best(id).score == max(old @best(id).score, latest.score)
+  claim @best(id).stars == max(old @best(id).stars, latest.stars)
+  claim every other, best in old @bests { other == id or @bests.get(other) == best }
+
+  best = @best(id)
+  @bests[id] = Best { score: max(best.score, latest.score), stars: max(best.stars, latest.stars) }
+}
+
+pub fn Records.first_unfinished(self) -> Stop? {
+  Stop.all.first_where(stop => @best(stop.name).stars == 0)
+}

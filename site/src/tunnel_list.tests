@@ -1,0 +1,67 @@
+import test_tabs { BrowserTab, css }
+import ./player { diggers_words, gauges, logbook, open_game, own_words, type_keys }
+
+with test_tabs
+
+fn first_records(tab: BrowserTab) -> List<Text> {
+  tab.click("Tunnels")
+  shown = tab.texts(css(".tunnels small"))
+  tab.click("Close")
+  shown[..2]
+}
+
+test "the best voyage is remembered, and the next visit starts at the next tunnel" {
+  set_time_limit(120s)
+  tab = open_game()
+  type_keys(tab, own_words)
+  expect first_records(tab) == ["★★☆ Best 194", "☆☆☆"]
+  tab.click("Sail it again")
+  type_keys(tab, diggers_words)
+  tab.visit("/")
+  expect tab.is_visible("Miller’s Arch")
+  expect first_records(tab) == ["★★★ Best 238", "☆☆☆"]
+}
+
+test "a wreck leaves no record" {
+  tab = open_game()
+  type_keys(tab, "so b<b<b<b<b ")
+  expect tab.stored(:local, "records") is none
+}
+
+test "records that can't be read are treated as none" {
+  tab = open_game()
+  tab.store(:local, "records", `{"bests":{"duckling":{"score":1,"stars":9}}}`)
+  tab.reload()
+  expect first_records(tab) == ["☆☆☆", "☆☆☆"]
+}
+
+test "picking a tunnel in the middle of a word starts afresh, and gives the keys back" {
+  tab = open_game()
+  type_keys(tab, "sail op")
+  tab.click("Tunnels")
+  tab.click(css("b", text: "3. Heron’s Gap"))
+  expect tab.address() == "/?tunnel=heron" and gauges(tab) == "0/47 0/3 0/4 5/5 0"
+  type_keys(tab, " one ")
+  expect logbook(tab) == ["one +6"]
+}
+
+test "keys don't reach the boat through the dialog" {
+  tab = open_game()
+  type_keys(tab, "so")
+  tab.click("Tunnels")
+  type_keys(tab, "b<<")
+  tab.press("escape")
+  type_keys(tab, " ")
+  expect gauges(tab) == "2/39 0/3 0/3 5/5 3" and tab.count(css("dialog")) == 0
+}
+
+test "a tunnel off the canal is the same after a reload" {
+  (button, title) =
+    each(("Today’s tunnel", "Daily tunnel "), ("An uncharted tunnel", "Uncharted no. "))
+  tab = open_game()
+  tab.click("Tunnels")
+  tab.click(css("b", text: button))
+  ahead = tab.name_of(css("canvas"))
+  tab.reload()
+  expect tab.has_text(css("hgroup"), title) and tab.name_of(css("canvas")) == ahead
+}

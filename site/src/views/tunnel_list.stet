@@ -1,0 +1,84 @@
+// The dialog for choosing a tunnel. None is locked.
+import icons { Icon }
+import locale
+import ../game
+import ../rules/canal { Stop }
+import ../rules/destination { Destination }
+import ../rules/score { Star }
+import ../saved
+import ./panel { Panel }
+
+pub view TunnelList(on.close) {
+  var today = locale.local_date(Clock.now())
+
+  <Panel title="Tunnels" on.close={on.close()}>
+    <p>"The further along the canal, the less room to spare."</p>
+    <div class="tunnels">
+      for stop in Stop.all {
+        <TunnelButton
+          destination={:canal(stop)}
+          name="{stop.number()}. {stop.title}"
+          on.pick={on.close()}
+        />
+      }
+    </div>
+    <h3>"Off the canal"</h3>
+    <div class="tunnels">
+      if @today is some(date) {
+        <TunnelButton destination={:daily(date)} name="Today’s tunnel" on.pick={on.close()}/>
+      }
+      <button
+        class="plain"
+        aria-label="An uncharted tunnel"
+        on.click={
+          game.sail_uncharted()
+          on.close()
+        }
+      >
+        <Icon name={icons.dices}/>
+        <b>"An uncharted tunnel"</b>
+        <small>"Freshly dug every time"</small>
+      </button>
+    </div>
+  </Panel>
+}
+
+view TunnelButton(destination: Destination, name: Str, on.pick) {
+  best = saved.records.best(destination.id())
+
+  <button
+    class="plain"
+    aria-current={if destination == game.destination { "true" }}
+    on.click={
+      game.sail_to(destination)
+      on.pick()
+    }
+  >
+    <Profile destination={destination}/>
+    <b>{name}</b>
+    <small>
+      <span class="stars" role="img" aria-label={best.stars.with_noun("star", "stars")}>
+        {"★".repeat(best.stars) + "☆".repeat(Star.all.size - best.stars)}
+      </span>
+      if best.stars > 0 { " Best {best.score}" }
+    </small>
+  </button>
+}
+
+view Profile(destination: Destination) {
+  tunnel = destination.tunnel()
+
+  <svg
+    class="profile"
+    data-rock={destination.rock().name}
+    viewBox="0 0 {tunnel.length()} 10"
+    preserveAspectRatio="none"
+    aria-hidden="true"
+  >
+    for at, column in tunnel.columns key at {
+      top = if column.has_high_roof { 1 } else { 4 }
+      bottom = if column.has_deep_bed { 9 } else { 7 }
+      <rect x={at} y={top} width="1" height={bottom - top}/>
+    }
+  </svg>
+}
