@@ -82,9 +82,11 @@ hgroup, .tools { flex: 1 1 0 }
   margin: 0;
   padding: 0;
   list-style: none;
+  text-align: center;
   font: italic 1.05rem/1.5rem var(--font-heading);
 }
 
+.hint b { color: #a9e892; font-style: normal }
 .logbook li { margin: 0 }
 .logbook small { font: .7rem var(--font-sans); color: var(--faint) }
 

@@ -1,8 +1,9 @@
 import ./game
 import ./keys
 import ./views/ending { Ending }
-import ./views/gauges { Gauges, Logbook }
+import ./views/gauges { Gauges }
 import ./views/helm { Helm }
+import ./views/logbook { Logbook }
 import ./views/stage { Stage }
 import ./views/toolbar { Toolbar }
 

@@ -1,5 +1,6 @@
 // The real keyboard. The page's outermost element hears it, wherever the focus is.
 import ./game
+import ./heron
 import ./rules/letters { letter_for_key }
 
 // Enter leaves an ending, but not at first, since a fast typist may still be typing.
@@ -28,6 +29,7 @@ fn steer(event: KeyEvent) -> Bool {
     _ if is_chord => return false
     // A held Backspace stops at the start of the word, so it can't wipe out a whole voyage.
     "Backspace" => if has_draft or not event.repeat { game.back_up() }
+    "?" => heron.ask()
     "Escape" => game.drop_draft()
     " " if has_draft or event.target_is_self => game.finish_word()
     "Enter" if event.target_is_self => if not event.repeat { enter() }

@@ -1,4 +1,5 @@
 // Looks ahead for words that would fit.
+import random
 import ./dictionary
 import ./letters { shape_of }
 import ./tunnel { Tunnel }
@@ -22,4 +23,31 @@ fn clears(tunnel: Tunnel, word: Str, start: Size) -> Bool {
   }
 
   true
+}
+
+const hint_size = 3
+
+// Picks a few of the words that fit. It prefers short ones that catch a prize and miss none.
+pub fn suggest(voyage: Voyage) -> List<Text> {
+  start = voyage.word_start()
+  var words = fitting_words(voyage), rng = random.new(start)
+  rng.shuffle(edit words)
+  words.sort_by(word => {
+    (caught, missed) = prizes_passed(voyage.tunnel, word, start)
+    (missed, caught == 0, word.size > 6)
+  })
+
+  words.truncate(hint_size)
+  words
+}
+
+// Counts the prizes that a word would catch, and those that it would miss.
+fn prizes_passed(tunnel: Tunnel, word: Str, start: Size) -> (Int, Int) {
+  var caught = 0, missed = 0
+  for i, letter in word.bytes {
+    prize = tunnel.column(start + i).prize else continue
+    if prize.caught_by == shape_of(letter) { caught += 1 } else { missed += 1 }
+  }
+
+  (caught, missed)
 }

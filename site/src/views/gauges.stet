@@ -1,5 +1,5 @@
 import ../game
-import ../rules/score { count_offered, points_by_word }
+import ../rules/score { count_offered }
 import ../rules/voyage { knocks_to_sink }
 
 pub view Gauges() {
@@ -21,14 +21,4 @@ pub view Gauges() {
     </div>
     <div><dt>"Score"</dt><dd>{game.score.total()}</dd></div>
   </dl>
-}
-
-pub view Logbook() {
-  points = points_by_word(game.voyage.tunnel, game.voyage.log)
-
-  <ol class="logbook" aria-label="Words used">
-    for i, word in game.voyage.log.words key word {
-      <li>"{word} "<small>"+{points[i]}"</small></li>
-    }
-  </ol>
 }

@@ -1,7 +1,8 @@
 // The controls under the canvas. The keyboard is also the published chart of the letters' shapes.
 import icons { Icon }
 import ../game
-import ../rules/letters { Letter, Shape, shape_of }
+import ../heron
+import ../rules/letters { Shape, shape_of }
 
 pub view Helm() {
   <p class="advice {game.advice.tone.name}" role="status">{game.advice.text}</p>
@@ -20,58 +21,51 @@ view ShapeLetters(shape: Shape) {
   <b class="letters" data-shape={shape.name}>{shape.letters().map(it => "{Char(it)}").join(" ")}</b>
 }
 
-// Its keys are left out of the tab order, since anyone who has a Tab key has the real ones.
 view Keyboard() {
   <div class="keyboard" role="group" aria-label="Keyboard">
-    <div><Keys letters="qwertyuiop"/></div>
-    <div><Keys letters="asdfghjkl"/></div>
+    <div><LetterKeys letters="qwertyuiop"/></div>
+    <div><LetterKeys letters="asdfghjkl"/></div>
     <div>
-      <Keys letters="zxcvbnm"/>
-      <button
-        class="key broad"
-        tabindex="-1"
-        aria-label="Backspace"
-        on.click={
-          game.back_up()
-          game.take_focus()
-        }
-      >
+      <LetterKeys letters="zxcvbnm"/>
+      <Key class="broad" aria-label="Backspace" on.press={game.back_up()}>
         <Icon name={icons.delete}/>
-      </button>
+      </Key>
     </div>
     <div>
-      <button
-        class="key space"
-        tabindex="-1"
-        on.click={
-          game.finish_word()
-          game.take_focus()
-        }
-      >
-        "Space"
-      </button>
+      <Key class="broad" disabled={heron.hints_left == 0} on.press={heron.ask()}>
+        "Hint ({heron.hints_left})"
+      </Key>
+      <Key class="space" on.press={game.finish_word()}>"Space"</Key>
     </div>
   </div>
 }
 
-view Keys(letters: Str) {
-  for letter in letters.bytes { <Key letter={letter}/> }
+view LetterKeys(letters: Str) {
+  next_column = game.voyage.tunnel.column(game.voyage.position())
+
+  for letter in letters.bytes {
+    shape = shape_of(letter)
+    <Key
+      data-shape={shape.name}
+      class.blocked={not next_column.fits(shape)}
+      on.press={game.type_letter(letter)}
+    >
+      "{Char(letter)}"
+    </Key>
+  }
 }
 
-view Key(letter: Letter) {
-  shape = shape_of(letter)
-  fits = game.voyage.tunnel.column(game.voyage.position()).fits(shape)
-
+// Keys are left out of the tab order, since anyone who has a Tab key has the real ones.
+view Key(children: view(), on.press, ...button) {
   <button
+    ...
     class="key"
-    data-shape={shape.name}
-    class.blocked={not fits}
     tabindex="-1"
     on.click={
-      game.type_letter(letter)
       game.take_focus()
+      on.press()
     }
   >
-    "{Char(letter)}"
+    children()
   </button>
 }

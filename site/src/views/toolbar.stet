@@ -1,4 +1,6 @@
 import icons { Icon }
+import widgets/tooltips
+import ../game
 import ./tunnel_list { TunnelList }
 
 pub view Toolbar() {
@@ -8,6 +10,15 @@ pub view Toolbar() {
     <button class="ghost" aria-label="Tunnels" on.click={@shows_tunnels = true}>
       <Icon name={icons.map}/><span class="wide-only">"Tunnels"</span>
     </button>
+    <button
+      class="ghost icon"
+      aria-label="Start over"
+      data-tip="Start over"
+      on.click={game.start_over()}
+    >
+      <Icon name={icons.rotate_ccw}/>
+    </button>
   </div>
+  <tooltips.Tooltips/>
   if @shows_tunnels { <TunnelList on.close={@shows_tunnels = false}/> }
 }

@@ -1,0 +1,26 @@
+import test_tabs { css }
+import ./player { gauges, logbook, open_game, type_keys }
+
+with test_tabs
+
+test "a hint stays while it's typed, catches the lantern, and then goes" {
+  tab = open_game()
+  type_keys(tab, "zx?")
+  hinted = tab.texts(css(".hint b"))
+  expect hinted.size == 3
+  type_keys(tab, hinted[0])
+  expect tab.texts(css(".hint b")) == hinted and gauges(tab).contains(" 1/3 0/3 5/5 ")
+  type_keys(tab, " ")
+  expect tab.count(css(".hint b")) == 0 and logbook(tab).size == 1
+}
+
+test "asking twice in one place costs one hint, and each voyage has three" {
+  tab = open_game()
+  tab.click("Hint (3)")
+  tab.click("Hint (2)")
+  expect tab.is_visible("Hint (2)")
+  type_keys(tab, "a ?i ?so ?")
+  expect tab.is_disabled("Hint (0)") and tab.count(css(".hint b")) == 0
+  tab.click("Start over")
+  expect tab.is_visible("Hint (3)") and tab.count(css(".hint b")) == 0
+}
