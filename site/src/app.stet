@@ -1,5 +1,6 @@
 import ./game
 import ./keys
+import ./sound
 import ./views/ending { Ending }
 import ./views/gauges { Gauges }
 import ./views/helm { Helm }
@@ -8,7 +9,17 @@ import ./views/stage { Stage }
 import ./views/toolbar { Toolbar }
 
 view Page() {
-  <main id="game" class="dark" tabindex="-1" autofocus on.keydown={keys.press(event)}>
+  <main
+    id="game"
+    class="dark"
+    tabindex="-1"
+    autofocus
+    on.keydown={
+      sound.wake()
+      keys.press(event)
+    }
+    on.pointerup={sound.wake()}
+  >
     <header>
       <hgroup>
         <h1>"Low Bridge, Small Letters"</h1>

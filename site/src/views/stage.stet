@@ -4,6 +4,7 @@ import ../game
 import ../rules/advice { describe_ahead }
 import ../rules/events { events_between }
 import ../scene/picture { Picture }
+import ../sound
 
 pub view Stage() {
   <canvas
@@ -20,6 +21,7 @@ fn animate(canvas: HTMLCanvasElement) {
   loop {
     now = await Window.next_frame()
     events = events_between(seen, game.voyage)
+    for event in events { sound.play(event.what) }
     if Window.matches_media("(prefers-reduced-motion: reduce)") {
       picture.settle(game.voyage)
     } else {

@@ -1,6 +1,7 @@
 import icons { Icon }
 import widgets/tooltips
 import ../game
+import ../sound
 import ./tunnel_list { TunnelList }
 
 pub view Toolbar() {
@@ -17,6 +18,15 @@ pub view Toolbar() {
       on.click={game.start_over()}
     >
       <Icon name={icons.rotate_ccw}/>
+    </button>
+    <button
+      class="ghost icon"
+      aria-label="Sound"
+      data-tip="Sound"
+      aria-pressed={not sound.is_muted}
+      on.click={sound.toggle()}
+    >
+      <Icon name={if sound.is_muted { icons.volume_x } else { icons.volume_2 }}/>
     </button>
   </div>
   <tooltips.Tooltips/>

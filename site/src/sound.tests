@@ -1,0 +1,10 @@
+import test_tabs
+import ./player { open_game }
+
+test "muting lasts through a reload" with test_tabs {
+  tab = open_game()
+  expect tab.attribute("Sound", "aria-pressed") == "true"
+  tab.click("Sound")
+  tab.reload()
+  expect tab.attribute("Sound", "aria-pressed") == "false"
+}
