@@ -16,6 +16,7 @@
 
 html, body { background: var(--night) }
 
+[data-shape=small] { color: var(--small) }
 [data-shape=tall] { color: var(--tall) }
 [data-shape=deep] { color: var(--deep) }
 .damaged { color: var(--hurt) }
@@ -178,6 +179,14 @@ hgroup, .tools { flex: 1 1 0 }
 .panel h2 { margin: 0; font-size: 1.5rem }
 .panel h3 { margin: 1.1rem 0 0; font-size: 1.1rem }
 .panel p { margin: .4rem 0; color: var(--faint) }
+
+.shapes { display: grid; grid-template-columns: repeat(auto-fit, minmax(13rem, 1fr)); gap: .6rem; margin: .8rem 0; padding: 0 }
+.shapes li { display: grid; align-content: start; margin: 0; padding: .7rem; border-radius: 8px; background: var(--night); color: var(--faint) }
+.shapes .letters { font-size: 1.2rem; white-space: normal }
+
+.rules { margin: 0 0 1rem; padding-left: 1.2rem }
+.rules li { margin: .3rem 0 }
+.matches { min-height: 3rem }
 
 .tunnels { display: grid; grid-template-columns: repeat(auto-fill, minmax(min(10.5rem, 45%), 1fr)); gap: .6rem; margin-top: .6rem }
 

@@ -17,7 +17,7 @@ view Legend(shape: Shape, children: view()) {
   <p class="legend"><ShapeLetters shape={shape}/>" "children()</p>
 }
 
-view ShapeLetters(shape: Shape) {
+pub view ShapeLetters(shape: Shape) {
   <b class="letters" data-shape={shape.name}>{shape.letters().map(it => "{Char(it)}").join(" ")}</b>
 }
 

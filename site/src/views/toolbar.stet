@@ -2,10 +2,12 @@ import icons { Icon }
 import widgets/tooltips
 import ../game
 import ../sound
+import ./help { Help }
 import ./tunnel_list { TunnelList }
 
 pub view Toolbar() {
   var shows_tunnels = false
+  var shows_help = false
 
   <div class="tools">
     <button class="ghost" aria-label="Tunnels" on.click={@shows_tunnels = true}>
@@ -28,7 +30,16 @@ pub view Toolbar() {
     >
       <Icon name={if sound.is_muted { icons.volume_x } else { icons.volume_2 }}/>
     </button>
+    <button
+      class="ghost icon"
+      aria-label="How to play"
+      data-tip="How to play"
+      on.click={@shows_help = true}
+    >
+      <Icon name={icons.book_open}/>
+    </button>
   </div>
   <tooltips.Tooltips/>
+  if @shows_help { <Help on.close={@shows_help = false}/> }
   if @shows_tunnels { <TunnelList on.close={@shows_tunnels = false}/> }
 }

@@ -1,0 +1,25 @@
+import test_tabs { css }
+import ./player { gauges, open_game }
+
+with test_tabs
+
+test "the help publishes the height and depth of all 26 letters" {
+  tab = open_game()
+  tab.click("How to play")
+  expect tab.texts(css(".shapes small"))
+    == ["Tall: height 2, depth 0", "Small: height 1, depth 0", "Deep: height 1, depth 1"]
+  expect tab.texts(css(".shapes b"))
+    == ["b d f h k l t", "a c e i m n o r s u v w x z", "g j p q y"]
+}
+
+test "the word list can be searched without moving the boat" {
+  tab = open_game()
+  tab.click("How to play")
+  tab.type(css("input"), " Cana")
+  expect tab.texts(css(".matches")) == ["canal, canals, canaries, canary"]
+  tab.press_in(css("input"), "x")
+  expect tab.texts(css(".matches")) == ["No word starts that way."]
+  tab.type(css("input"), "a")
+  expect tab.texts(css(".matches"))[0].ends_with(" more")
+  expect gauges(tab) == "0/39 0/3 0/3 5/5 0"
+}
