@@ -9,18 +9,17 @@ import ./world { Camera, column_width, left_of, middle_of }
 
 const liveries = ["#a5382f", "#2d6a4c", "#2f5596"]
 const bare_wood = "#7a6146"
+const shortest_barge = 24.0
 const letter_weight = 5.0
 
 pub fn draw(pen: Pen, camera: Camera, voyage: Voyage, boat_x: F64) {
   stern = boat_x - column_width / 2.0
   var start = 0
   for i, word in voyage.log.words {
-    draw_hull(
-      pen,
-      liveries[i % liveries.size],
-      left_of(start),
-      min(left_of(start + word.size), stern),
-    )
+    (left, right) = (left_of(start), min(left_of(start + word.size), stern))
+    livery = liveries[i % liveries.size]
+    draw_cabin(pen, livery, left, right)
+    draw_hull(pen, livery, left, right)
     start += word.size
   }
 
@@ -35,8 +34,15 @@ pub fn draw(pen: Pen, camera: Camera, voyage: Voyage, boat_x: F64) {
   }
 }
 
+// A finished word gets a cabin behind it, which sets it apart from its neighbors.
+fn draw_cabin(pen: Pen, color: Str, left: F64, right: F64) {
+  if right - left < shortest_barge { return }
+  paint.box(pen, color, left + 2.5, -36.0, right - left - 5.0, 38.0, radius: 5.0)
+  paint.box(pen, "#00000066", left + 4.0, -34.5, right - left - 8.0, 36.0, radius: 4.0)
+}
+
 fn draw_hull(pen: Pen, color: Str, left: F64, right: F64) {
-  if right - left < 24.0 { return }
+  if right - left < shortest_barge { return }
   paint.stroke(pen, "#d9c7a0", 1.3, "M{right - 4.0} 3 q5 4 10 0")
   paint.shape(pen, color, "M{left + 3.0} 0 H{right - 3.0} q0 14 -9 19 H{left + 12.0} q-9 -5 -9 -19")
   paint.box(pen, "#ffffff55", left + 3.0, 0.0, right - left - 6.0, 2.2)

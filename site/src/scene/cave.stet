@@ -25,7 +25,7 @@ pub fn draw_water(pen: Pen, camera: Camera, inks: RockInks) {
   water.add_color_stop(0, inks.water)
   water.add_color_stop(1, "#07141f")
   pen.fill_style = water
-  pen.fill_rect(camera.left, waterline, camera.width, deep_bed - waterline)
+  pen.fill_rect(camera.left, waterline, camera.width, camera.bottom() - waterline)
   paint.box(pen, inks.earth, camera.left, deep_bed, camera.width, camera.bottom() - deep_bed)
   for slot in camera.slots(14.0) {
     size = 2.0 + scatter(slot, 1) * 4.0

@@ -50,7 +50,7 @@ pub fn draw_ruler(pen: Pen, camera: Camera, voyage: Voyage) {
     if at < position or (at == position and voyage.jammed is not none) { continue }
     (color, font) = match voyage.tunnel.column(at).prize {
       some(prize) => (ink_of(prize.caught_by), "bold 19px sans-serif")
-      none => ("#f4ecd966", "12px sans-serif")
+      none => ("#f4ecd988", "13px sans-serif")
     }
 
     paint.label(pen, color, font, "{at - start + 1}", middle_of(at), -15.0)
