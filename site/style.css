@@ -41,11 +41,12 @@ html, body { background: var(--night) }
   padding: .55rem 1.25rem;
 }
 
+h1, h2, h3 { font-family: var(--font-heading) }
 h1 { font-size: 1.3rem; line-height: 1.2; color: inherit }
 #game > header hgroup p { margin: 0; font-size: .85rem; color: var(--faint) }
 
 /* Its own pixels mustn't set its size, or it could grow but never shrink. */
-canvas { width: 100%; height: 100%; contain: size }
+canvas { width: 100%; height: 0; min-height: 100% }
 
 .gauges { display: flex; gap: 1.25rem; margin: 0; text-align: center }
 .gauges div { min-width: 3.4rem }
@@ -89,7 +90,7 @@ hgroup, .tools { flex: 1 1 0 }
 
 .hint b { color: #a9e892; font-style: normal }
 .logbook li { margin: 0 }
-.logbook small { font: .7rem var(--font-sans); color: var(--faint) }
+.logbook small { font: .7rem/1 var(--font-sans); color: var(--faint) }
 
 .advice { min-height: 1.6rem; margin: 0; font-size: 1.05rem; text-align: center; overflow-wrap: anywhere }
 .advice.ready { color: #a9e892 }
@@ -131,7 +132,15 @@ hgroup, .tools { flex: 1 1 0 }
 .helm:has(.advice.ready) .key.space { background: #33623a }
 .helm:has(.advice.trouble) .key[aria-label=Backspace] { background: #8c3229 }
 
+@media (max-height: 44rem) and (pointer: fine) {
+  .helm { min-height: 12.6rem; padding-block: .4rem }
+  .key { height: 1.7rem; font-size: 1rem }
+}
+
 @media (max-width: 52rem) {
+  /* Only the latest words show, so that the canvas keeps its size as the logbook grows. */
+  .helm:has(.keyboard) ol.logbook { flex-wrap: nowrap; justify-content: end; max-width: 100%; overflow: hidden; white-space: nowrap }
+  .logbook { font-size: .9rem }
   .advice { display: grid; align-items: center; min-height: 2.6rem; font-size: .95rem; line-height: 1.3rem }
   .controls { flex-wrap: wrap; column-gap: 1rem }
   .keyboard { flex-basis: 100%; order: 1 }
@@ -192,6 +201,7 @@ hgroup, .tools { flex: 1 1 0 }
 
 .tunnels button {
   display: grid;
+  grid-template-columns: minmax(0, 1fr);
   align-content: space-between;
   gap: .2rem;
   padding: .6rem;
