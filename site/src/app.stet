@@ -1,3 +1,4 @@
+import widgets/toasts
 import ./game
 import ./keys
 import ./sound
@@ -33,5 +34,6 @@ view Page() {
       <Logbook/>
       if game.voyage.is_over() { <Ending/> } else { <Helm/> }
     </section>
+    <toasts.ToastList/>
   </main>
 }

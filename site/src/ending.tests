@@ -54,3 +54,12 @@ test "uncharted tunnels follow the last one on the canal" {
   tab.click("Next tunnel")
   expect tab.has_text(css("hgroup"), "Uncharted no. ")
 }
+
+test "a shared result has the score, the stars and a link" {
+  tab = open_game()
+  type_keys(tab, own_words)
+  tab.click("Share")
+  lines = (tab.copied() else "").lines()
+  expect lines[1] == "Duckling Cut: 194 ★★☆"
+  expect lines[2].starts_with("http") and lines[2].ends_with("/?tunnel=duckling")
+}

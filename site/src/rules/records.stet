@@ -4,6 +4,8 @@ import ./canal { Stop }
 
 pub type StarCount = Int where 0 <= it <= 3
 
+pub fn star_row(stars: StarCount) -> Text { "★".repeat(stars) + "☆".repeat(3 - stars) }
+
 pub data Best { score: Int = 0, stars: StarCount = 0 }
 pub Best is Json
 

@@ -5,6 +5,7 @@ import ../rules/column { Prize }
 import ../rules/letters { shape_of }
 import ../rules/score { Star, diggers_score, stars_of }
 import ../rules/voyage { knocks_to_sink }
+import ./share { ShareButton }
 
 pub view Ending() {
   if game.voyage.stage() == :arrived { <Arrival/> } else { <Wreck/> }
@@ -30,6 +31,7 @@ view Arrival() {
       <p>{breakdown()}</p>
       <div class="row">
         <button on.click={game.start_over()}>"Sail it again"</button>
+        <ShareButton/>
         <button class="primary" on.click={game.go_on()}>
           "Next tunnel"<Icon name={icons.corner_down_left}/>
         </button>

@@ -4,7 +4,7 @@ import locale
 import ../game
 import ../rules/canal { Stop }
 import ../rules/destination { Destination }
-import ../rules/score { Star }
+import ../rules/records { star_row }
 import ../saved
 import ./panel { Panel }
 
@@ -58,7 +58,7 @@ view TunnelButton(destination: Destination, name: Str, on.pick) {
     <b>{name}</b>
     <small>
       <span class="stars" role="img" aria-label={best.stars.with_noun("star", "stars")}>
-        {"★".repeat(best.stars) + "☆".repeat(Star.all.size - best.stars)}
+        {star_row(best.stars)}
       </span>
       if best.stars > 0 { " Best {best.score}" }
     </small>
