@@ -1,5 +1,5 @@
 import ./column { Column, open_water }
-import ./letters { shape_of }
+import ./letters { Shape, shape_of }
 import ./phrase { Phrase }
 
 // `route` has the words that the tunnel was carved around. They fill it from end to end, pass
@@ -33,4 +33,12 @@ pub fn Tunnel.carve(route: Phrase, rough: [Column]) -> Tunnel {
 pub fn Tunnel.length(self) -> Size { @columns.size }
 
 // There's open water beyond both ends, so the last word may stick out of the tunnel.
-pub fn Tunnel.column(self, at: Int) -> Column { @columns.get(at) else open_water }
+pub fn Tunnel.column(self, at: Int) -> Column {
+  claim if 0 <= at < @columns.size {
+    result == @columns[at]
+  } else {
+    every shape: Shape { result.fits(shape) }
+  }
+
+  @columns.get(at) else open_water
+}

@@ -1,4 +1,5 @@
 // One trip through one tunnel.
+import ./dictionary
 import ./letters { Letter, shape_of }
 import ./phrase { Phrase }
 import ./tunnel { Tunnel }
@@ -66,6 +67,10 @@ pub fn Voyage.type_letter(edit self, letter: Letter) {
 pub fn Voyage.finish_word(edit self) {
   claim @wake() == old @wake() and @knocks == old @knocks
   claim if fails { identical(self, old self) }
+  claim if old @stage() == :under_way and old @draft != "" {
+    succeeds == (dictionary.has(old @draft) and not (old @log.words).has(old @draft))
+      and (fails or @log.words == old @log.words + [old @draft])
+  }
 
   if @stage() != :under_way or @draft.is_empty() { return }
   @log.add(@draft)
@@ -76,6 +81,15 @@ pub fn Voyage.finish_word(edit self) {
 pub fn Voyage.back_up(edit self) {
   claim @knocks == old @knocks
   claim if old @stage() == :jammed { @jammed is none and @wake() == old @wake() }
+
+  // Nobody is ever trapped. Until the boat is at the entrance, there's a letter or a word to undo.
+  claim if old @stage() == :under_way and old @draft != "" {
+    @log == old @log and @draft.size < old @draft.size
+  }
+
+  claim if old @stage() == :under_way and old @draft == "" {
+    @log.words.size == max(old @log.words.size - 1, 0)
+  }
 
   if @is_over() { return }
   if @jammed is not none {
