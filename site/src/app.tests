@@ -91,3 +91,8 @@ test "the canvas describes the columns ahead" {
     "The tunnel ahead: 2 low and deep, 3 high and deep with a lantern, 4 high and shallow,"
   )
 }
+
+test "random clicks and keys never break the page" {
+  set_time_limit(120s)
+  open_game().run_random_steps(60)
+}

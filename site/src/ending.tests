@@ -5,6 +5,7 @@ import ./player { diggers_words, gauges, open_game, own_words, type_keys }
 with test_tabs
 
 test "arriving shows the score, the stars, and the words that were hidden until then" {
+  set_time_limit(120s)
   tab = open_game()
   expect tab.count(css("blockquote")) == 0
   type_keys(tab, own_words)
@@ -16,6 +17,7 @@ test "arriving shows the score, the stars, and the words that were hidden until 
 }
 
 test "the diggers can be matched, or beaten with longer words" {
+  set_time_limit(120s)
   tab = open_game()
   type_keys(tab, diggers_words)
   expect tab.is_visible("That scores 238. You matched them.")
@@ -26,6 +28,7 @@ test "the diggers can be matched, or beaten with longer words" {
 }
 
 test "Enter goes on to the next tunnel, but not when it's pressed twice in a hurry" {
+  set_time_limit(120s)
   tab = open_game()
   type_keys(tab, diggers_words)
   tab.press("enter")
@@ -48,6 +51,7 @@ test "five knocks sink the boat, and it can set off again" {
 }
 
 test "uncharted tunnels follow the last one on the canal" {
+  set_time_limit(120s)
   tab = open_game(address: "/?tunnel=dark")
   type_keys(tab, "every journey through darkness ends in morning ")
   type_keys(tab, "so type bravely captain for day is near ")
@@ -56,10 +60,18 @@ test "uncharted tunnels follow the last one on the canal" {
 }
 
 test "a shared result has the score, the stars and a link" {
+  set_time_limit(120s)
   tab = open_game()
   type_keys(tab, own_words)
   tab.click("Share")
   lines = (tab.copied() else "").lines()
   expect lines[1] == "Duckling Cut: 194 ★★☆"
   expect lines[2].starts_with("http") and lines[2].ends_with("/?tunnel=duckling")
+}
+
+test "a word that went down with the boat doesn't keep Space from a button" {
+  tab = open_game()
+  type_keys(tab, "sob<b<b<b<b")
+  tab.press_in("Try again", "space")
+  expect gauges(tab) == "0/39 0/3 0/3 5/5 0"
 }

@@ -22,7 +22,7 @@ pub fn press(event: KeyEvent) {
 
 // Returns false for a key that the browser should have.
 fn steer(event: KeyEvent) -> Bool {
-  has_draft = not game.voyage.draft.is_empty()
+  has_draft = not game.voyage.draft.is_empty() and not game.voyage.is_over()
   is_chord = event.ctrl or event.meta or event.alt
   match event.key {
     "Backspace" if is_chord => game.drop_draft()
