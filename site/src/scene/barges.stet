@@ -53,13 +53,13 @@ pub fn draw_jam(pen: Pen, voyage: Voyage) {
   letter = voyage.jammed else return
   at = voyage.position()
   paint.glow(pen, "255 60 40", 0.6, middle_of(at), world.strike_y(shape_of(letter)), 52.0)
-  paint.moved(pen, middle_of(at), 0.0, () => paint.stroke(pen, "#2a0806", 9.0, outline_of(letter)))
   draw_letter(pen, hurt_ink, letter, at, 1.0)
 }
 
 fn draw_letter(pen: Pen, color: Str, letter: u8, at: Int, size: F64) {
   paint.moved(pen, middle_of(at), 0.0, () => {
     pen.scale(size, size)
+    paint.stroke(pen, "#0d1017b0", letter_weight + 3.0, outline_of(letter))
     paint.stroke(pen, color, letter_weight, outline_of(letter))
   })
 }
