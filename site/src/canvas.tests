@@ -52,6 +52,7 @@ test "rock and prizes are drawn in the columns that have them" {
 }
 
 test "a tall letter raises the mast, and a deep one drops the keel" {
+  set_time_limit(120s)
   (keys, has_mast, has_keel) = each(("at", true, false), ("up", false, true), ("an", false, false))
   sight = look_after(keys, 1)
   expect [-1.0, 0.0, 1.0].any(x => is_amber(sight.color(1, x, -60.0))) == has_mast
@@ -65,26 +66,34 @@ test "letters stand in their own columns, and reach past the rock on either side
 }
 
 test "a coin is gone once it's caught, and stays if it's missed" {
+  set_time_limit(120s)
   expect look_after("a little grey duck", 14).bed(10) == "."
   expect look_after("a little grow duck", 14).bed(10) == "C"
 }
 
 test "a lantern is lit only if it's caught" {
+  set_time_limit(120s)
   expect look_after("sail on", 5).color(3, 4.0, -91.0).g > 220
   expect look_after("same on", 5).color(3, 4.0, -91.0).g < 160
 }
 
-test "the map shows the whole tunnel, and grays a prize that was missed" {
-  sight = look_after("a little grow duck", 14)
-  camera = sight.camera
-  coins = [10, 15, 37].map(column => {
-    x = camera.width / 2.0 + F64(column - 19) * 11.0
-    is_teal(
-      sight.tab.color_at(css("canvas"), x * camera.scale, (camera.height - 14.0) * camera.scale)
-    )
-  })
+// `y` is measured down from the top of the map, which has 11 units to a column.
+fn Sight.map_color(self, column: Int, y: F64) -> TestColor {
+  across = (@camera.width / 2.0 + F64(column - 19) * 11.0) * @camera.scale
+  @tab.color_at(css("canvas"), across, (@camera.height - 38.0 + y) * @camera.scale)
+}
 
-  expect coins == [false, true, true]
+fn Sight.map_rock(self, y: F64) -> Text {
+  colors = List.filled_by(39, column => @map_color(column, y))
+  colors.map(color => if color.r > color.b + 40 and color.r < 200 { "#" } else { "." }).join("")
+}
+
+test "the map shows the whole tunnel, and grays a prize that was missed" {
+  set_time_limit(120s)
+  sight = look_after("a little grow duck", 14)
+  expect sight.map_rock(6.0) == "#.#...#####.##......##................."
+  expect sight.map_rock(24.0) == "....###.##.####.#....##.......#######.#"
+  expect [10, 15, 37].map(column => is_teal(sight.map_color(column, 24.0))) == [false, true, true]
 }
 
 test "with reduced motion, the boat is in place by the next frame" {

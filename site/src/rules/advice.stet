@@ -48,12 +48,10 @@ fn dead_end(voyage: Voyage) -> Text {
   }
 }
 
-// Columns are counted from the start of the word, as they are on the canvas.
 fn next_landmark(voyage: Voyage) -> Text {
   for at in voyage.position()..voyage.tunnel.length() {
     prize = voyage.tunnel.column(at).prize else continue
-    number = at - voyage.word_start() + 1
-    return "Make letter {number} {prize.caught_by.name} for a {prize.name}."
+    return "Make letter {voyage.letter_number(at)} {prize.caught_by.name} for a {prize.name}."
   }
 
   "Daylight ahead!"
@@ -62,11 +60,12 @@ fn next_landmark(voyage: Voyage) -> Text {
 // Says what the canvas shows of the next few columns, for someone who can't see it.
 pub fn describe_ahead(voyage: Voyage) -> Text {
   columns = List.filled_by(8, i => {
-    column = voyage.tunnel.column(voyage.position() + i)
+    at = voyage.position() + i
+    column = voyage.tunnel.column(at)
     roof = if column.has_high_roof { "high" } else { "low" }
     bed = if column.has_deep_bed { "deep" } else { "shallow" }
     prize = column.prize.map(it => " with a {it.name}") else ""
-    "{voyage.draft.size + i + 1} {roof} and {bed}{prize}"
+    "{voyage.letter_number(at)} {roof} and {bed}{prize}"
   })
 
   "The tunnel ahead: {columns.join(", ")}"

@@ -36,6 +36,9 @@ pub fn Voyage.position(self) -> Int { @wake().size }
 // The column that the draft begins in.
 pub fn Voyage.word_start(self) -> Size { @log.letters().size }
 
+// The place in the draft of the letter that would go in this column, counting from 1.
+pub fn Voyage.letter_number(self, column: Int) -> Int { column - @word_start() + 1 }
+
 pub fn Voyage.stage(self) -> Stage {
   if @knocks == knocks_to_sink { return :sunk }
   if @jammed is not none { return :jammed }

@@ -45,7 +45,7 @@ fn draw_coin(pen: Pen, x: F64, seconds: F64) {
 // Numbers each empty column by the place that its letter would have in the word being typed.
 pub fn draw_ruler(pen: Pen, camera: Camera, voyage: Voyage) {
   if voyage.is_over() { return }
-  (start, position) = (voyage.word_start(), voyage.position())
+  position = voyage.position()
   for at in camera.columns(voyage.tunnel.length()) {
     if at < position or (at == position and voyage.jammed is not none) { continue }
     (color, font) = match voyage.tunnel.column(at).prize {
@@ -53,6 +53,6 @@ pub fn draw_ruler(pen: Pen, camera: Camera, voyage: Voyage) {
       none => ("#f4ecd988", "13px sans-serif")
     }
 
-    paint.label(pen, color, font, "{at - start + 1}", middle_of(at), -15.0)
+    paint.label(pen, color, font, "{voyage.letter_number(at)}", middle_of(at), -15.0)
   }
 }

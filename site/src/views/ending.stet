@@ -14,7 +14,9 @@ pub view Ending() {
 view Wreck() {
   <div class="ending wreck">
     <h2 role="alert">"Glug, glug, glug."</h2>
-    <p>"That was knock number {knocks_to_sink}. Watch the keys: a letter that won’t fit next is dimmed."</p>
+    <p>
+      "That was knock number {knocks_to_sink}. Watch the keys: a letter that won’t fit next is dimmed."
+    </p>
     <button class="primary" on.click={game.start_over()}>"Try again"</button>
     <small>"or press Enter"</small>
   </div>
