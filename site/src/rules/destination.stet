@@ -57,7 +57,23 @@ pub fn Destination.tunnel(self) -> Tunnel {
 fn Destination.seed(self) -> Int {
   match self {
     :canal(stop) => -stop.number()
-    :daily(date) => date.year * 10_000 + date.month * 100 + date.day
+    :daily(date) => {
+      // A link can name any date, and the digits of one before the year 10 make a chart's number.
+      year = if date.year < 10 { date.year + 10_000 } else { date.year }
+      year * 10_000 + date.month * 100 + date.day
+    }
     :uncharted(number) => number
   }
+}
+
+// A link opens the destination that it was made for.
+pub proof fn id_leads_back(destination: Destination) {
+  claim Destination.from_id(destination.id()) == destination
+}
+
+// No two destinations share a saved best, or the seed that they're dug from.
+pub proof fn destinations_are_distinct(one: Destination, other: Destination) {
+  require one != other
+  claim one.id() != other.id()
+  claim one.seed() != other.seed()
 }

@@ -34,3 +34,8 @@ test "each day has a different tunnel" {
   expect today == Destination.from_id("2027-01-08")?.tunnel()
   expect today != Destination.from_id("2027-01-09")?.tunnel()
 }
+
+test "a very early day doesn't get the uncharted tunnel that has the same digits" {
+  (day, number) = each(("0000-01-01", "101"), ("0001-01-01", "10101"), ("0009-12-31", "91231"))
+  expect Destination.from_id(day)?.tunnel() != Destination.from_id(number)?.tunnel()
+}
