@@ -23,18 +23,40 @@ pub type Voyage {
   claim every at, letter in @log.spelling() + @draft.bytes {
     at >= @tunnel.length() or @tunnel.columns[at].fits(shape_of(letter))
   }
+  // Each letter is one byte, so taking a byte off the draft goes back just one column.
+  claim every letter in @log.spelling() + @draft.bytes { 'a' <= letter <= 'z' }
   claim 0 <= @knocks <= knocks_to_sink
 
-pub fn Voyage.new(tunnel: Tunnel) -> Voyage { Voyage { tunnel } }
+// The letters that have been typed and not backed out of, one for each column.
+pub spec fn Voyage.spelling(self) -> [u8] { @log.spelling() + @draft.bytes }
+
+pub fn Voyage.new(tunnel: Tunnel) -> Voyage {
+  claim result.tunnel == tunnel and result.knocks == 0 and result.jammed is none
+  claim result.log.words.is_empty() and result.position() == 0
+
+  Voyage { tunnel }
+}
 
 // The letter in each column that the boat has reached.
-pub fn Voyage.wake(self) -> List<u8> { @log.letters() + @draft.bytes }
+pub fn Voyage.wake(self) -> List<u8> {
+  claim result == @spelling()
+
+  @log.letters() + @draft.bytes
+}
 
 // The column that the next letter goes in.
-pub fn Voyage.position(self) -> Int { @wake().size }
+pub fn Voyage.position(self) -> Int {
+  claim result == @log.spelling().size + @draft.size
+
+  @wake().size
+}
 
 // The column that the draft begins in.
-pub fn Voyage.word_start(self) -> Size { @log.letters().size }
+pub fn Voyage.word_start(self) -> Size {
+  claim result == @log.spelling().size
+
+  @log.letters().size
+}
 
 // The place in the draft of the letter that would go in this column, counting from 1.
 pub fn Voyage.letter_number(self, column: Int) -> Int { column - @word_start() + 1 }
@@ -49,6 +71,7 @@ pub fn Voyage.is_over(self) -> Bool { @stage() is :arrived | :sunk }
 
 pub fn Voyage.type_letter(edit self, letter: Letter) {
   spec fits = (old @tunnel).column(old @position()).fits(shape_of(letter))
+  claim @tunnel == old @tunnel and @log == old @log
   claim if old @stage() != :under_way {
     identical(self, old self)
   } else if fits {
@@ -68,11 +91,14 @@ pub fn Voyage.type_letter(edit self, letter: Letter) {
 
 // Moves the draft into the log, or fails with the reason that it can't go there.
 pub fn Voyage.finish_word(edit self) {
-  claim @wake() == old @wake() and @knocks == old @knocks
+  claim @tunnel == old @tunnel and @knocks == old @knocks and @jammed == old @jammed
+  claim @wake() == old @wake()
   claim if fails { identical(self, old self) }
   claim if old @stage() == :under_way and old @draft != "" {
     succeeds == (dictionary.has(old @draft) and not (old @log.words).has(old @draft))
-      and (fails or @log.words == old @log.words + [old @draft])
+      and (fails or (@log.words == old @log.words + [old @draft] and @draft == ""))
+  } else {
+    succeeds and identical(self, old self)
   }
 
   if @stage() != :under_way or @draft.is_empty() { return }
@@ -82,16 +108,18 @@ pub fn Voyage.finish_word(edit self) {
 
 // Undoes the last key, as Backspace does in a text. A knock isn't undone.
 pub fn Voyage.back_up(edit self) {
-  claim @knocks == old @knocks
-  claim if old @stage() == :jammed { @jammed is none and @wake() == old @wake() }
+  claim @tunnel == old @tunnel and @knocks == old @knocks
+  claim if old @stage() is :arrived | :sunk { identical(self, old self) } else { @jammed is none }
+  claim if old @stage() == :jammed { @log == old @log and @wake() == old @wake() }
 
   // Nobody is ever trapped. Until the boat is at the entrance, there's a letter or a word to undo.
   claim if old @stage() == :under_way and old @draft != "" {
-    @log == old @log and @draft.size < old @draft.size
+    @log == old @log and @position() == old @position() - 1 and (old @draft).starts_with(@draft)
   }
 
+  // The last word is reopened, and the boat stays where it is.
   claim if old @stage() == :under_way and old @draft == "" {
-    @log.words.size == max(old @log.words.size - 1, 0)
+    @log.words == (old @log.words)[..max(old @log.words.size - 1, 0)] and @wake() == old @wake()
   }
 
   if @is_over() { return }
@@ -105,7 +133,12 @@ pub fn Voyage.back_up(edit self) {
 }
 
 pub fn Voyage.drop_draft(edit self) {
-  claim @log == old @log and @knocks == old @knocks
+  claim @tunnel == old @tunnel and @log == old @log and @knocks == old @knocks
+  claim if old @stage() is :arrived | :sunk {
+    identical(self, old self)
+  } else {
+    @position() == old @word_start() and @jammed is none
+  }
 
   if @is_over() { return }
   @jammed = none
