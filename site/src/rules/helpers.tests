@@ -26,16 +26,19 @@ fn mark(has_room: Bool, has_prize: Bool, prize: Str) -> Text {
   if has_prize { prize } else if has_room { "." } else { "#" }
 }
 
-// Sails a short tunnel by these keys, where < is Backspace. A word that's refused stays as a draft.
+// Sails a short tunnel by these keys.
 pub fn sail(keys: Str) -> Voyage {
   var voyage = Voyage(carve_sketch("a low bridge", ".L#..##L##", "##.#####C#"))
-  for key in keys.bytes {
-    match key {
-      ' ' => voyage.finish_word() catch _ {}
-      '<' => voyage.back_up()
-      else => voyage.type_letter(key)
-    }
-  }
-
+  for key in keys.bytes { press(edit voyage, key) }
   voyage
+}
+
+// Here < is Backspace and ! is Esc. A word that's refused stays as a draft.
+pub fn press(edit voyage: Voyage, key: u8) {
+  match key {
+    ' ' => voyage.finish_word() catch _ {}
+    '<' => voyage.back_up()
+    '!' => voyage.drop_draft()
+    else => voyage.type_letter(key)
+  }
 }

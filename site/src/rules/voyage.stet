@@ -26,6 +26,15 @@ pub type Voyage {
   // Each letter is one byte, so taking a byte off the draft goes back just one column.
   claim every letter in @log.spelling() + @draft.bytes { 'a' <= letter <= 'z' }
   claim 0 <= @knocks <= knocks_to_sink
+  // Only rock can jam or sink the boat.
+  claim if @jammed is some(letter) {
+    at = @log.spelling().size + @draft.size
+    at < @tunnel.length() and not @tunnel.columns[at].fits(shape_of(letter))
+  } else {
+    @knocks < knocks_to_sink
+  }
+  // No word is begun after the one that leaves the tunnel.
+  claim @log.spelling().size < @tunnel.length() or @draft == ""
 
 // The letters that have been typed and not backed out of, one for each column.
 pub spec fn Voyage.spelling(self) -> [u8] { @log.spelling() + @draft.bytes }
@@ -62,12 +71,20 @@ pub fn Voyage.word_start(self) -> Size {
 pub fn Voyage.letter_number(self, column: Int) -> Int { column - @word_start() + 1 }
 
 pub fn Voyage.stage(self) -> Stage {
+  claim (result == :arrived) == (@log.spelling().size >= @tunnel.columns.size)
+  claim (result == :sunk) == (@knocks >= 5)
+  claim (result == :jammed) == (@jammed is not none and @knocks < 5)
+
   if @knocks == knocks_to_sink { return :sunk }
   if @jammed is not none { return :jammed }
   if @word_start() >= @tunnel.length() { :arrived } else { :under_way }
 }
 
-pub fn Voyage.is_over(self) -> Bool { @stage() is :arrived | :sunk }
+pub fn Voyage.is_over(self) -> Bool {
+  claim result == (@log.spelling().size >= @tunnel.columns.size or @knocks >= 5)
+
+  @stage() is :arrived | :sunk
+}
 
 pub fn Voyage.type_letter(edit self, letter: Letter) {
   spec fits = (old @tunnel).column(old @position()).fits(shape_of(letter))

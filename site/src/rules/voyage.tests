@@ -1,4 +1,4 @@
-import ./helpers { sail }
+import ./helpers { press, sail }
 import ./phrase { Refusal }
 
 test "each letter moves the boat one column, and a space moves it none" {
@@ -53,4 +53,63 @@ test "nothing changes a voyage that's over" {
   var voyage = sail("{keys}<<so ")
   voyage.drop_draft()
   expect voyage == sail(keys)
+}
+
+// Whole words are among the moves, since random letters would seldom spell one.
+table Move | keys: Str {
+  a        | "a "
+  on       | "on "
+  low      | "low "
+  the      | "the "
+  bridge   | "bridge "
+  success  | "success"
+  tall     | "l"
+  deep     | "g"
+  knock    | "g<g<"
+  space    | " "
+  back     | "<"
+  escape   | "!"
+}
+
+// README.md's rules, played out on one line of text.
+type Model { line: Text = "", is_jammed: Bool = false, knocks: Int = 0 }
+
+fn Model.letters(self) -> Text { @line.replace(" ", "") }
+
+fn Model.finished(self) -> Text { @line.first_bytes((@line.find_last(' ') else -1) + 1) }
+
+fn Model.stage(self) -> Stage {
+  if @finished().replace(" ", "").size >= 10 { return :arrived }
+  if @knocks == 5 { :sunk } else if @is_jammed { :jammed } else { :under_way }
+}
+
+fn Model.press(edit self, key: u8) {
+  if @stage() is :arrived | :sunk { return }
+  match key {
+    '!' => self = Model { line: @finished(), knocks: @knocks }
+    '<' if @is_jammed => @is_jammed = false
+    '<' => @line.truncate(max(@line.size - 1, 0))
+    _ if @is_jammed => {}
+    ' ' => {
+      word = @line[@finished().size..]
+      if dictionary.has(word) and not " {@line}".contains(" {word} ") { @line.add(" ") }
+    }
+    else => {
+      at = @letters().size
+      @is_jammed = ("bdfhklt".has(key) and "..#..##.##".bytes.get(at) == '#')
+        or ("gjpqy".has(key) and "##.#####.#".bytes.get(at) == '#')
+      if @is_jammed { @knocks += 1 } else { @line.push(key) }
+    }
+  }
+}
+
+test "a voyage agrees with a line of text" (moves: List<Move>) {
+  var model = Model {}, voyage = sail("")
+  for key in moves.map(move => move.keys).join("").bytes {
+    model.press(key)
+    press(edit voyage, key)
+    expect (voyage.log.words + [voyage.draft]).join(" ") == model.line
+    expect voyage.position() == model.letters().size
+    expect voyage.stage() == model.stage() and voyage.knocks == model.knocks
+  }
 }
