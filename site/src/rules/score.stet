@@ -149,6 +149,19 @@ pub table Star | title: Str {
 }
 
 pub fn stars_of(voyage: Voyage) -> List<Star> {
+  spec has_arrived = voyage.stage() == :arrived
+  spec wake = voyage.spelling()
+  spec missed_nothing = every at, column in voyage.tunnel.columns {
+    if column.prize is some(prize) { at < wake.size and shape_of(wake[at]) == prize.caught_by }
+  }
+
+  claim result.has(:through) == has_arrived
+  claim result.has(:unscathed) == (has_arrived and voyage.knocks == 0)
+  claim result.has(:treasure) == (has_arrived and missed_nothing)
+
+  // The page counts these, so none may be here twice.
+  claim every star: Star { result.count(it => it == star) <= 1 }
+
   if voyage.stage() != :arrived { return [] }
   score = score_of(voyage)
   Star.all.filter(star => match star {
@@ -157,4 +170,11 @@ pub fn stars_of(voyage: Voyage) -> List<Star> {
     :treasure => score.lanterns == count_offered(voyage.tunnel, :lantern)
       and score.coins == count_offered(voyage.tunnel, :coin)
   })
+}
+
+// Every tunnel has three stars to be had, and the score to beat is one that a player can get.
+pub proof fn the_diggers_can_be_matched(voyage: Voyage) {
+  require voyage.log == voyage.tunnel.route and voyage.knocks == 0
+  claim every star: Star { stars_of(voyage).has(star) }
+  claim score_of(voyage) == diggers_score(voyage.tunnel)
 }
