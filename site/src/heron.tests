@@ -24,3 +24,24 @@ test "asking twice in one place costs one hint, and each voyage has three" {
   tab.click("Start over")
   expect tab.is_visible("Hint (3)") and tab.count(css(".hint b")) == 0
 }
+
+test "a hint shows only after the words that it was given for, and backing up doesn't refund it" {
+  tab = open_game()
+  type_keys(tab, "so ?")
+  hinted = tab.texts(css(".hint b"))
+  expect hinted.size == 3
+  type_keys(tab, "<<<on ")
+  expect tab.count(css(".hint b")) == 0 and tab.is_visible("Hint (2)")
+  type_keys(tab, "<<<so ")
+  expect tab.texts(css(".hint b")) == hinted and tab.is_visible("Hint (2)")
+}
+
+test "a hint frees a jammed boat, but doesn't mend it or raise a sunken one" {
+  tab = open_game()
+  type_keys(tab, "b?")
+  expect tab.count(css(".hint b")) == 3
+  type_keys(tab, "so ")
+  expect gauges(tab) == "2/39 0/3 0/3 4/5 3"
+  type_keys(tab, "b<b<b<b?")
+  expect tab.is_visible("Glug, glug, glug.") and tab.count(css(".hint b")) == 0
+}

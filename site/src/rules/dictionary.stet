@@ -21,7 +21,7 @@ fn gather() -> List<Text> {
   Set.of(forms).keys().sorted()
 }
 
-spec fn is_in_order(list: [Text]) -> Bool {
+pub spec fn is_in_order(list: [Text]) -> Bool {
   every later in 0..list.size {
     every earlier in 0..later { list[earlier] < list[later] }
   }

@@ -5,10 +5,24 @@ import ./letters { shape_of }
 import ./tunnel { Tunnel }
 import ./voyage { Voyage }
 
+// Whether the word is listed and new, and clears the rock when it follows the finished words.
+spec fn is_playable(voyage: Voyage, word: Str) -> Bool {
+  start = voyage.log.spelling().size
+  clears_rock = every i, letter in word.bytes {
+    if voyage.tunnel.columns.get(start + i) is some(column) { column.fits(shape_of(letter)) }
+  }
+
+  dictionary.has(word) and not voyage.log.words.has(word) and clears_rock
+}
+
 // Every word that the draft could still become without a knock or a refusal.
 pub fn fitting_words(voyage: Voyage) -> List<Text> {
   claim every word in result { dictionary.has(word) and not voyage.log.words.has(word) }
   claim every word in result { clears(voyage.tunnel, word, voyage.word_start()) }
+  claim if dictionary.is_in_order(dictionary.words) {
+    completions = dictionary.words.filter(word => word.starts_with(voyage.draft))
+    result == completions.filter(word => is_playable(voyage, word))
+  }
 
   start = voyage.word_start()
   dictionary.starting_with(voyage.draft)
@@ -29,6 +43,9 @@ const hint_size = 3
 
 // Picks a few of the words that fit. It prefers short ones that catch a prize and miss none.
 pub fn suggest(voyage: Voyage) -> List<Text> {
+  claim every word in result { is_playable(voyage, word) }
+  claim result.size == min(fitting_words(voyage).size, 3)
+
   start = voyage.word_start()
   var words = fitting_words(voyage), rng = random.new(start)
   rng.shuffle(edit words)

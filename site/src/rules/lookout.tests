@@ -1,4 +1,5 @@
-import ./helpers { sail }
+import ./destination { Destination }
+import ./helpers { press, sail }
 import ./score { score_of }
 
 test "the words that fit are just those that can really be typed" {
@@ -18,5 +19,17 @@ test "suggested words catch the prize ahead" {
     after = sail("a low {word} ")
     expect after.knocks == 0 and after.log.words.size == 3
     expect score_of(after).lanterns == 2 and (word.size == 4 or score_of(after).coins == 1)
+  }
+}
+
+type Pick = Int where 0 <= it < 3
+
+test "hints alone lead through any tunnel without a knock" (destination: Destination, pick: Pick) {
+  var voyage = Voyage(destination.tunnel())
+  while voyage.stage() != :arrived {
+    words = suggest(voyage)
+    expect Set.of(words).size == 3
+    for key in "{words[pick]} ".bytes { press(edit voyage, key) }
+    expect voyage.knocks == 0 and voyage.draft.is_empty()
   }
 }
