@@ -77,6 +77,34 @@ test "a lantern is lit only if it's caught" {
   expect look_after("same on", 5).color(3, 4.0, -91.0).g < 160
 }
 
+// Fonts differ, so this reads only how wide a column's number is. In any font, one digit is
+// narrower than 0.7 of the font's size, and two are wider.
+fn Sight.digit_count(self, column: Int, font_size: Int = 13) -> Int {
+  var inked = List<Int>()
+  for y in [-19.0, -17.0, -15.0] {
+    wall = @color(column, -16.0, y)
+    for x in -14..=14 {
+      if @color(column, F64(x), y).g > wall.g + 35 { inked.push(x) }
+    }
+  }
+
+  (some(left), some(right)) = (inked.min(), inked.max()) else return 0
+  if (right - left) * 10 < font_size * 7 { 1 } else { 2 }
+}
+
+test "the columns' numbers go from 9 to 10 at the word's tenth letter" {
+  set_time_limit(120s)
+  (keys, boat_column, tenth) = each(("", -1, 9), ("sail on", 5, 13), ("sail on <", 5, 13))
+  sight = look_after(keys, boat_column)
+  expect [tenth - 1, tenth].map(column => sight.digit_count(column)) == [1, 2]
+}
+
+test "a prize's number is that of the letter which would catch it" {
+  set_time_limit(120s)
+  expect look_after("a ", 0).digit_count(10, font_size: 19) == 2
+  expect look_after("so ", 1).digit_count(10, font_size: 19) == 1
+}
+
 // `y` is measured down from the top of the map, which has 11 units to a column.
 fn Sight.map_color(self, column: Int, y: F64) -> TestColor {
   across = (@camera.width / 2.0 + F64(column - 19) * 11.0) * @camera.scale

@@ -68,7 +68,11 @@ pub fn Voyage.word_start(self) -> Size {
 }
 
 // The place in the draft of the letter that would go in this column, counting from 1.
-pub fn Voyage.letter_number(self, column: Int) -> Int { column - @word_start() + 1 }
+pub fn Voyage.letter_number(self, column: Int) -> Int {
+  claim result == @draft.size + 1 + (column - @spelling().size)
+
+  column - @word_start() + 1
+}
 
 pub fn Voyage.stage(self) -> Stage {
   claim (result == :arrived) == (@log.spelling().size >= @tunnel.columns.size)

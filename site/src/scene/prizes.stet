@@ -44,6 +44,12 @@ fn draw_coin(pen: Pen, x: F64, seconds: F64) {
 
 // Numbers each empty column by the place that its letter would have in the word being typed.
 pub fn draw_ruler(pen: Pen, camera: Camera, voyage: Voyage) {
+  claim before paint.label(_, _, _, text, x, _, _) {
+    any at in voyage.spelling().size..voyage.tunnel.columns.size {
+      identical(x, middle_of(at)) and text == "{at - voyage.log.spelling().size + 1}"
+    }
+  }
+
   if voyage.is_over() { return }
   position = voyage.position()
   for at in camera.columns(voyage.tunnel.length()) {
