@@ -26,3 +26,9 @@ pub fn letter_for_key(key: Str) -> Letter? {
   if key.size != 1 { return none }
   Letter.of(key.lower_ascii()[0])
 }
+
+// This is the chart in README.md.
+pub proof fn letters_are_as_published(letter: Letter) {
+  claim shape_of(letter).height == if "bdfhklt".has(letter) { 2 } else { 1 }
+  claim shape_of(letter).depth == if "gjpqy".has(letter) { 1 } else { 0 }
+}

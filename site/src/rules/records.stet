@@ -20,6 +20,7 @@ pub fn Records.note(edit self, id: Str, latest: Best) {
   claim @best(id).score == max(old @best(id).score, latest.score)
   claim @best(id).stars == max(old @best(id).stars, latest.stars)
   claim every other, best in old @bests { other == id or @bests.get(other) == best }
+  claim every other, _ in @bests { other == id or (old @bests).has(other) }
 
   best = @best(id)
   @bests[id] = Best { score: max(best.score, latest.score), stars: max(best.stars, latest.stars) }

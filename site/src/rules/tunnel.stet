@@ -17,6 +17,14 @@ pub fn Tunnel.carve(route: Phrase, rough: [Column]) -> Tunnel {
   require rough.size == route.letters().size
   claim result.route == route
 
+  // No other rock is cut, and no other prize is dropped.
+  claim every at, letter in route.spelling() {
+    column = result.columns[at]
+    (shape_of(letter) == :tall or column.has_high_roof == rough[at].has_high_roof)
+      and (shape_of(letter) == :deep or column.has_deep_bed == rough[at].has_deep_bed)
+      and (rough[at].prize?.caught_by != shape_of(letter) or column.prize == rough[at].prize)
+  }
+
   var columns = List<Column>()
   for at, letter in route.letters() {
     shape = shape_of(letter)
@@ -37,7 +45,7 @@ pub fn Tunnel.column(self, at: Int) -> Column {
   claim if 0 <= at < @columns.size {
     result == @columns[at]
   } else {
-    every shape: Shape { result.fits(shape) }
+    result.prize is none and every shape: Shape { result.fits(shape) }
   }
 
   @columns.get(at) else open_water
