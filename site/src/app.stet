@@ -1,6 +1,7 @@
 import widgets/toasts
 import ./game
 import ./keys
+import ./saved
 import ./sound
 import ./views/ending { Ending }
 import ./views/gauges { Gauges }
@@ -8,6 +9,10 @@ import ./views/helm { Helm }
 import ./views/logbook { Logbook }
 import ./views/stage { Stage }
 import ./views/toolbar { Toolbar }
+
+// Nothing is saved but the choice of sound, and the result of a voyage as its last word is finished.
+claim never uses Storage.set except [saved.note, sound.toggle]
+claim never uses saved.note except [game.finish_word]
 
 view Page() {
   <main

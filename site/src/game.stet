@@ -4,13 +4,15 @@ import ./rules/advice { advise }
 import ./rules/destination { Destination, uncharted_count }
 import ./rules/letters { Letter }
 import ./rules/phrase { Refusal }
-import ./rules/records { Best }
-import ./rules/score { score_of, stars_of }
+import ./rules/score { record_of, score_of }
 import ./rules/voyage { Voyage }
 import ./saved
 
 pub var destination = first_destination()
 pub var voyage = Voyage(@destination.tunnel())
+
+// A best is saved under the destination's id, so that has to name the tunnel that's being sailed.
+tested claim @voyage.tunnel == @destination.tunnel()
 
 // Counts the voyages that have been started, so that each gets a fresh scene.
 pub var launches = 0
@@ -60,9 +62,7 @@ pub fn type_letter(letter: Letter) {
 pub fn finish_word() {
   if @voyage.is_over() { return }
   @voyage.finish_word() catch reason { @refusal = reason }
-  if @voyage.stage() == :arrived {
-    saved.note(@destination, Best { score: @score.total(), stars: stars_of(@voyage).size })
-  }
+  if record_of(@voyage) is some(latest) { saved.note(@destination, latest) }
 }
 
 pub fn back_up() {

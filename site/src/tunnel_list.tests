@@ -22,6 +22,29 @@ test "the best voyage is remembered, and the next visit starts at the next tunne
   expect first_records(tab) == ["★★★ Best 238", "☆☆☆"]
 }
 
+test "a best from an earlier visit outlasts a worse voyage" {
+  set_time_limit(120s)
+  tab = open_game(address: "/?tunnel=duckling")
+  tab.store(:local, "records", `{"bests":{"duckling":{"score":300,"stars":1}}}`)
+  tab.reload()
+  type_keys(tab, own_words)
+  expect first_records(tab) == ["★★☆ Best 300", "☆☆☆"]
+}
+
+test "two tabs that sail at once keep each other's bests" {
+  set_time_limit(120s)
+  (first, second) = (open_game(), open_game(address: "/?tunnel=miller"))
+  type_keys(first, diggers_words.trim())
+  type_keys(second, "our sleepy miller keeps his best pony on a barge")
+  type_keys(first, " ")
+  type_keys(second, " ")
+
+  // In Miller's Arch the words score 108, and there are three lanterns and three coins.
+  for tab in [first, second] {
+    expect first_records(tab) == ["★★★ Best 238", "★★★ Best 228"]
+  }
+}
+
 test "a wreck leaves no record" {
   tab = open_game()
   type_keys(tab, "so b<b<b<b<b ")
