@@ -10,7 +10,8 @@ import ./views/logbook { Logbook }
 import ./views/stage { Stage }
 import ./views/toolbar { Toolbar }
 
-// Nothing is saved but the choice of sound, and the result of a voyage as its last word is finished.
+// Nothing is saved but the choice of sound, and the result of a voyage as its last word is
+// finished.
 claim never uses Storage.set except [saved.note, sound.toggle]
 claim never uses saved.note except [game.finish_word]
 

@@ -51,17 +51,7 @@ fn search_by_prefix(list: [Text], prefix: Str) -> [Text] {
   first = list.partition_point(word => word < prefix)
   rest = list[first..]
   proof matches_are_together(list, prefix, first)
-  count = rest.partition_point(word => word.starts_with(prefix))
-  prove if is_in_order(list) {
-    every word in rest[..count] { word.starts_with(prefix) }
-  }
-
-  prove if is_in_order(list) {
-    every word in rest[count..] { not word.starts_with(prefix) }
-  }
-
-  prove list == list[..first] + rest[..count] + rest[count..]
-  rest[..count]
+  rest[..rest.partition_point(word => word.starts_with(prefix))]
 }
 
 proof fn matches_are_together(list: [Text], prefix: Str, first: Int) {
@@ -80,10 +70,6 @@ proof fn matches_are_together(list: [Text], prefix: Str, first: Int) {
 
   if not is_in_order(list) { return }
   rest = list[first..]
-  prove every word in rest { word >= prefix }
-  prove every word in list[..first] { not word.starts_with(prefix) } by {
-    prefix_comes_first(prefix.bytes, word.bytes)
-  }
 
   prove every later in 0..rest.size {
     every earlier in 0..later {
@@ -94,23 +80,13 @@ proof fn matches_are_together(list: [Text], prefix: Str, first: Int) {
   }
 }
 
-proof fn prefix_comes_first(prefix: [u8], word: [u8]) {
-  claim if word.starts_with(prefix) { not word.less(prefix) }
-
-  if word.starts_with(prefix) { less_past(word, prefix, prefix.size) }
-}
-
 // In alphabetical order, the words that start with a prefix are all together.
 proof fn prefix_has_no_gaps(prefix: [u8], earlier: [u8], later: [u8]) {
   claim if not earlier.less(prefix) and earlier.less(later) and later.starts_with(prefix) {
     earlier.starts_with(prefix)
   }
 
-  less_past(earlier, prefix, 0)
-  less_past(earlier, later, 0)
   if prefix.size > 0 and later.starts_with(prefix) and earlier.first() == prefix[0] {
-    less_past(earlier, prefix, 1)
-    less_past(earlier, later, 1)
     prefix_has_no_gaps(prefix[1..], earlier[1..], later[1..])
   }
 }

@@ -72,6 +72,8 @@ pub fn points_by_word(tunnel: Tunnel, log: Phrase) -> List<Int> {
   for at, word in log.words {
     invariant columns_left == max(tunnel.length() - letter_values(log.words[..at]).size, 0)
     invariant points.size == at
+
+    // The claim holds of the words so far, and the lemma carries it over to the next.
     invariant every count in 0..=at {
       points[..count].sum() == points_inside(tunnel, log.words[..count])
     }
