@@ -20,10 +20,8 @@ fn days_of_four_years() -> List<Destination> {
   first.through(Date { year: 2030, month: 12, day: 31 }).map(date => Destination.daily(date))
 }
 
-fn some_uncharted() -> List<Destination> {
-  var sample = List<Destination>()
-  for number in 1..=uncharted_count by 97 { sample.push(:uncharted(number)) }
-  sample
+fn all_uncharted() -> List<Destination> {
+  List.filled_by(uncharted_count, i => Destination.uncharted(i + 1))
 }
 
 fn fingerprint(destinations: [Destination]) -> Text {
@@ -42,13 +40,20 @@ test "every tunnel of the canal is in charts.txt, in order" {
 }
 
 test "the tunnels off the canal are as they were published" {
+  set_time_limit(120s)
   expect fingerprint(days_of_four_years()) == "64a5fee5adfc3e9d"
-  expect fingerprint(some_uncharted()) == "21cd76931e43bb6e"
+  expect fingerprint(all_uncharted()) == "faa27e3998f27002"
 }
 
 test "no two tunnels have the same words, or the same rock" {
-  all = Stop.all.map(stop => Destination.canal(stop)) + days_of_four_years() + some_uncharted()
-  tunnels = all.map(destination => destination.tunnel())
-  expect Set.of(tunnels.map(tunnel => tunnel.route.words)).size == all.size
-  expect Set.of(tunnels.map(tunnel => roof_sketch(tunnel) + bed_sketch(tunnel))).size == all.size
+  set_time_limit(120s)
+  all = Stop.all.map(stop => Destination.canal(stop)) + days_of_four_years() + all_uncharted()
+  var sentences = Set<Text>(), sketches = Set<Text>()
+  for destination in all {
+    tunnel = destination.tunnel()
+    sentences.add(tunnel.route.words.join(" "))
+    sketches.add(roof_sketch(tunnel) + bed_sketch(tunnel))
+  }
+
+  expect sentences.size == all.size and sketches.size == all.size
 }
