@@ -37,34 +37,59 @@ These are the choices made where SPEC.md is silent:
   be used again. Knocks and hints aren't given back.
 - The last word may stick out of the tunnel, but the letters outside score nothing.
 - The browser keeps your best score and stars for each tunnel. A reload starts the voyage again.
+- Links and saved bests name a tunnel by its id, so a published tunnel must never change.
 
 ## What's proved
 
 - **Each letter takes exactly one column.** While the boat is under way, a letter that fits moves it
   one column, and one that doesn't leaves it in place and costs one knock. Finishing a word doesn't
   move it.
-- **A collision depends only on the letter's height and depth,** and on the column that it enters. No
-  letter of a voyage is ever in a column that it doesn't fit.
+- **So does going back.** Backspace takes off just the last letter. If it frees a jam or reopens a word
+  instead, the boat stays where it is. Esc goes back to the start of the word. Neither undoes a knock.
+- **A collision depends only on the letter's height and depth,** which are those in the table above,
+  and on the column that it enters. No letter of a voyage is ever in a column that it doesn't fit,
+  and only rock can jam or sink the boat.
 - **Every tunnel is carved around a sequence of words.** They're all listed and different. They fill
-  the tunnel exactly, fit every column and catch every prize.
+  the tunnel exactly, fit every column and catch every prize. Sailed without a knock, they earn three
+  stars and the score to beat.
 - **No word is in a voyage twice.** A word is accepted just when it's listed and new.
-- Until a voyage is over, the boat can always back toward the entrance.
-- A lantern is caught just by a tall letter in its column, and a coin just by a deep one.
-- Each word that the page counts as fitting is listed, new, and clears the rock.
-- Noting a voyage never lowers a best score or its stars, or changes another tunnel's.
+- A boat has arrived just when its finished words reach the end, and has sunk just at its fifth knock.
+  After that, no letter, Space, Backspace or Esc changes the voyage.
+- The score is the points of the finished words' letters inside the tunnel, plus 15 for each lantern
+  with a tall letter in its column, and 25 for each coin with a deep one. Each star is earned just as
+  described above, and only on arrival.
+- Each hinted word is listed, new, and clears the rock from where it's asked for. A hint has three
+  words if that many fit. The words that are counted as fitting are just the listed, new ones that
+  begin with what's been typed and clear the rock.
+- Each number that's written over the columns ahead is the place of that column's letter in the word.
+- An id leads back to its own destination, and no two destinations share an id or a seed.
+- Only a voyage that has arrived has a result to save, which is its own score and stars. Noting it
+  never lowers a best score or its stars, or changes another tunnel's. The page writes to the
+  browser's storage only on finishing a word, or on switching the sound.
 
-In these claims, "listed" means that the lookup finds the word.
+## Where the proofs stop
+
+- "Listed" means that the lookup finds the word. It's proved that the list is made in order, and that
+  on a list in order the lookup finds just what's there. The built list is too large for the prover,
+  so a test checks its order.
+- The claims are about calls that return. Digging a tunnel checks its sentence on every call, and a
+  bad one would panic. Tests cover the twelve sentences, and every word that the others draw on.
+- Different seeds aren't proved to give different tunnels.
+- The claims don't say that a key reaches its rule, or that the answer is shown or saved.
 
 ## What's only tested
 
-- The lookup itself, the making of plurals and tenses, and which letters are tall or deep.
-- That digging a tunnel succeeds. Its sentence is checked on every call, and a bad one would panic.
-  Tests cover the twelve sentences, and every word that the other tunnels draw on.
-- Scores, stars, advice, the choice of hints, and that no fitting word is left out of the count.
-- The keys, dialogs, links and saved records. Page tests read back the gauges and the ending, and
-  read the canvas's pixels for rock, prizes, mast, keel and map.
+- That tunnels stay as they were published, and that no two are alike. That covers the twelve named
+  ones, all the uncharted ones, and each day from 2027 to 2030. site/src/rules/charts.txt draws some.
+- The making of plurals and tenses, and the advice.
+- Which of the fitting words a hint picks, when it shows, and that a voyage has three.
+- The keys, dialogs, links and saved records, including two tabs that sail at once. After each event,
+  page tests check that the tunnel being sailed is the one whose id would be saved. If two tabs
+  arrived within a few milliseconds of each other, the browser could lose one's result.
+- What the page shows. Page tests read back the gauges and the ending, and read the canvas's pixels
+  for rock, prizes, mast, keel, map, and the column where the numbers go from one digit to two.
 
-The scenery and the text on the canvas were only looked at. Nobody has listened to the sound.
+The scenery and the rest of the canvas's text were only looked at. Nobody has listened to the sound.
 
 ## The code
 
