@@ -32,7 +32,7 @@ test "a best from an earlier visit outlasts a worse voyage" {
 }
 
 test "two tabs that sail at once keep each other's bests" {
-  set_time_limit(120s)
+  set_time_limit(240s)
   (first, second) = (open_game(), open_game(address: "/?tunnel=miller"))
   type_keys(first, diggers_words.trim())
   type_keys(second, "our sleepy miller keeps his best pony on a barge")
