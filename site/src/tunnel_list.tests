@@ -45,6 +45,15 @@ test "two tabs that sail at once keep each other's bests" {
   }
 }
 
+test "a best outlasts the save of a tab that arrived too soon to have seen it" {
+  set_time_limit(120s)
+  tab = open_game()
+  type_keys(tab, diggers_words)
+  tab.store(:local, "records", `{"bests":{"miller":{"score":228,"stars":3}}}`)
+  tab.reload()
+  expect first_records(tab) == ["★★★ Best 238", "★★★ Best 228"]
+}
+
 test "a wreck leaves no record" {
   tab = open_game()
   type_keys(tab, "so b<b<b<b<b ")
