@@ -54,6 +54,26 @@ test "a best outlasts the save of a tab that arrived too soon to have seen it" {
   expect first_records(tab) == ["★★★ Best 238", "★★★ Best 228"]
 }
 
+// Local storage has no lock, and a browser that's killed puts back what it held a while before.
+test "every result still counts after local storage is set back, emptied or damaged" {
+  set_time_limit(240s)
+  tab = open_game(address: "/?tunnel=duckling")
+
+  // The first voyage has the better score, and the second has more stars.
+  type_keys(tab, "b<sailors swap swamp universally withdrawing a ")
+  earlier = tab.stored(:local, "records")
+  tab.click("Start over")
+  type_keys(tab, diggers_words)
+
+  texts: List<Text?> = [earlier, none, `{"bests":{"salt":{"stars":9}}}`]
+  for text in texts {
+    for key in tab.stored_keys(:local) { tab.store(:local, key, none) }
+    tab.store(:local, "records", text)
+    tab.reload()
+    expect first_records(tab) == ["★★★ Best 306", "☆☆☆"]
+  }
+}
+
 test "a wreck leaves no record" {
   tab = open_game()
   type_keys(tab, "so b<b<b<b<b ")
