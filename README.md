@@ -64,8 +64,9 @@ These are the choices made where SPEC.md is silent:
 - Each number that's written over the columns ahead is the place of that column's letter in the word.
 - An id leads back to its own destination, and no two destinations share an id or a seed.
 - Only a voyage that has arrived has a result to save, which is its own score and stars. Noting it
-  never lowers a best score or its stars, or changes another tunnel's. The page writes to the
-  browser's storage only on finishing a word, or on switching the sound.
+  never lowers a best score or its stars, or changes another tunnel's. When saved results are added
+  up, each tunnel gets its highest score and its most stars. The game's own code writes to local
+  storage only on finishing a word or switching the sound, and only saved.stet may write stored files.
 
 ## Where the proofs stop
 
@@ -84,8 +85,10 @@ These are the choices made where SPEC.md is silent:
 - The making of plurals and tenses, and the advice.
 - Which of the fitting words a hint picks, when it shows, and that a voyage has three.
 - The keys, dialogs, links and saved records, including two tabs that sail at once. After each event,
-  page tests check that the tunnel being sailed is the one whose id would be saved. If two tabs
-  arrived within a few milliseconds of each other, the browser could lose one's result.
+  page tests check that the tunnel being sailed is the one whose id would be saved.
+- That a result outlasts another tab's save, or the loss of local storage. Each has a file of its own.
+  A visit picks its first tunnel before those load, so after such a loss it may open one that's
+  finished, until the next arrival.
 - What the page shows. Page tests read back the gauges and the ending, and read the canvas's pixels
   for rock, prizes, mast, keel, map, and the column where the numbers go from one digit to two.
 

@@ -11,8 +11,9 @@ import ./views/stage { Stage }
 import ./views/toolbar { Toolbar }
 
 // Nothing is saved but the choice of sound, and the result of a voyage as its last word is
-// finished.
-claim never uses Storage.set except [saved.note, sound.toggle]
+// finished. `storage.records` writes its files from a task of its own, which no claim can name, so
+// package.stet limits who may use it.
+claim never uses Storage.set except [saved.note, sound.toggle, Storage.set_file]
 claim never uses saved.note except [game.finish_word]
 
 view Page() {

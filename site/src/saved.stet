@@ -1,12 +1,25 @@
 // What the browser remembers between visits.
+import page
 import storage
 import ./rules/destination { Destination }
-import ./rules/records { Best, Records }
+import ./rules/records { Best, Finish, Records }
 
-live slot = storage.slot("records", Records {})
+// Each is written once, under a new key, so no tab can overwrite another's.
+live finishes = storage.records<Finish>("finishes")
 
-pub live records = @slot.value
+// The finishes take a moment to load, and this is there at once, to choose the first tunnel by. It
+// may lack the latest ones, and it may have bests from a build that kept no finishes.
+live summary = storage.slot("records", Records {})
 
-pub fn note(destination: Destination, latest: Best) {
-  @slot.change(it => it.note(destination.id(), latest))
+pub live records = combine(@summary.value, @finishes.all.values())
+
+fn combine(take known: Records, more: [Finish]) -> Records {
+  known.note_all(more)
+  known
+}
+
+pub fn note(destination: Destination, earned: Best) {
+  @finishes.set(page.uuid(), Finish { id: destination.id(), earned })
+  all = @finishes.all.values()
+  @summary.change(it => it.note_all(all))
 }

@@ -9,6 +9,10 @@ pub fn star_row(stars: StarCount) -> Text { "★".repeat(stars) + "☆".repeat(3
 pub data Best { score: Int = 0, stars: StarCount = 0 }
 pub Best is Json
 
+// How one voyage ended, in the destination that has this id.
+pub data Finish { id: Text, earned: Best }
+pub Finish is Json
+
 // The keys are the ids of destinations.
 pub data Records { bests: Map<Text, Best> = Map() }
 pub Records is Json
@@ -25,6 +29,27 @@ pub fn Records.note(edit self, id: Str, latest: Best) {
   best = @best(id)
   @bests[id] = Best { score: max(best.score, latest.score), stars: max(best.stars, latest.stars) }
 }
+
+pub fn Records.note_all(edit self, finishes: [Finish]) {
+  // Nothing that was earned is lost.
+  claim every finish in finishes { @best(finish.id).covers(finish.earned) }
+  claim every id: Text { @best(id).covers((old self).best(id)) }
+
+  // Nothing is made up, or taken from another tunnel.
+  claim every id: Text {
+    @best(id).score == (old self).best(id).score
+      or any finish in finishes { finish.id == id and finish.earned.score == @best(id).score }
+  }
+
+  claim every id: Text {
+    @best(id).stars == (old self).best(id).stars
+      or any finish in finishes { finish.id == id and finish.earned.stars == @best(id).stars }
+  }
+
+  for finish in finishes { @note(finish.id, finish.earned) }
+}
+
+spec fn Best.covers(self, other: Best) -> Bool { @score >= other.score and @stars >= other.stars }
 
 pub fn Records.first_unfinished(self) -> Stop? {
   Stop.all.first_where(stop => @best(stop.name).stars == 0)
