@@ -1,5 +1,5 @@
 // app.tests has a sketch of the tunnel that these sail.
-import test_tabs { css, wait }
+import test_tabs { BoundingBox, BrowserTab, css, wait }
 import ./player { diggers_words, gauges, open_game, own_words, type_keys }
 
 with test_tabs
@@ -37,6 +37,23 @@ test "Enter goes on to the next tunnel, but not when it's pressed twice in a hur
   wait(1s)
   tab.press("enter")
   expect tab.is_visible("Miller’s Arch") and tab.address() == "/?tunnel=miller"
+}
+
+// Clicks whatever is now in the middle of the box, as someone would who isn't looking.
+fn click_blindly(tab: BrowserTab, box: BoundingBox) {
+  game = tab.bounding_box(css("#game"))
+  tab.point_at(css("#game"), box.x + box.width / 2.0 - game.x, box.y + box.height / 2.0 - game.y)
+  tab.pointer_down()
+  tab.pointer_up()
+}
+
+test "a second tap on the key that sank the boat doesn't dismiss the wreck" {
+  tab = open_game()
+  tab.resize(390, 844)
+  type_keys(tab, "b<b<b<b<")
+  key = tab.bounding_box("b")
+  for _ in 0..2 { click_blindly(tab, key) }
+  expect tab.is_visible("Glug, glug, glug.")
 }
 
 test "five knocks sink the boat, and it can set off again" {
