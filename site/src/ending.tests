@@ -56,6 +56,18 @@ test "a second tap on the key that sank the boat doesn't dismiss the wreck" {
   expect tab.is_visible("Glug, glug, glug.")
 }
 
+test "no button of either ending takes a click that comes within half a second" {
+  set_time_limit(120s)
+  tab = open_game()
+  type_keys(tab, each("b<b<b<b<b", diggers_words))
+  ending = tab.texts(css(".ending"))
+  wait(500ms)
+  for button in tab.bounding_boxes(css(".helm button")) {
+    click_blindly(tab, button)
+    expect tab.texts(css(".ending")) == ending and tab.copied() is none
+  }
+}
+
 test "five knocks sink the boat, and it can set off again" {
   tab = open_game()
   type_keys(tab, "so b<b<b<b<b")
