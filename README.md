@@ -36,6 +36,7 @@ These are the choices made where SPEC.md is silent:
 - A word that you back out of is no longer part of the voyage. Its points and prizes go, and it can
   be used again. Knocks and hints aren't given back.
 - The last word may stick out of the tunnel, but the letters outside score nothing.
+- An ending ignores Enter and clicks for its first 0.8 seconds, in case you're still typing.
 - The browser keeps your best score and stars for each tunnel. A reload starts the voyage again.
 - Links and saved bests name a tunnel by its id, so a published tunnel must never change.
 

@@ -151,6 +151,8 @@ hgroup, .tools { flex: 1 1 0 }
 
 /* The end of a voyage */
 
+.helm fieldset { display: contents }
+
 .ending {
   display: grid;
   grid-template-columns: 1fr auto 1fr;

@@ -21,6 +21,7 @@ test "the diggers can be matched, or beaten with longer words" {
   tab = open_game()
   type_keys(tab, diggers_words)
   expect tab.is_visible("That scores 238. You matched them.")
+  wait(1s)
   tab.click("Sail it again")
   expect gauges(tab) == "0/39 0/3 0/3 5/5 0"
   type_keys(tab, "sailors swap swamp universally withdrawing a ")
@@ -73,6 +74,7 @@ test "five knocks sink the boat, and it can set off again" {
   type_keys(tab, "so b<b<b<b<b")
   expect tab.is_visible("Glug, glug, glug.") and tab.count(css("blockquote")) == 0
   expect gauges(tab) == "2/39 0/3 0/3 0/5 3"
+  wait(1s)
   tab.click("Try again")
   type_keys(tab, "so")
   tab.press("enter")
@@ -84,6 +86,7 @@ test "uncharted tunnels follow the last one on the canal" {
   tab = open_game(address: "/?tunnel=dark")
   type_keys(tab, "every journey through darkness ends in morning ")
   type_keys(tab, "so type bravely captain for day is near ")
+  wait(1s)
   tab.click("Next tunnel")
   expect tab.has_text(css("hgroup"), "Uncharted no. ")
 }
@@ -92,6 +95,7 @@ test "a shared result has the score, the stars and a link" {
   set_time_limit(120s)
   tab = open_game()
   type_keys(tab, own_words)
+  wait(1s)
   tab.click("Share")
   lines = (tab.copied() else "").lines()
   expect lines[1] == "Duckling Cut: 194 ★★☆"
@@ -101,6 +105,7 @@ test "a shared result has the score, the stars and a link" {
 test "a word that went down with the boat doesn't keep Space from a button" {
   tab = open_game()
   type_keys(tab, "sob<b<b<b<b")
+  wait(1s)
   tab.press_in("Try again", "space")
   expect gauges(tab) == "0/39 0/3 0/3 5/5 0"
 }

@@ -23,6 +23,17 @@ var refusal: Refusal? = none
 pub live score = score_of(@voyage)
 pub live advice = advise(@voyage, @refusal)
 
+// An ending takes no Enter or click at first, since a fast typist may still be typing.
+pub var can_leave_ending = false
+
+task pause_at_ending {
+  restart on @voyage.is_over()
+
+  @can_leave_ending = false
+  await sleep(800ms)
+  @can_leave_ending = @voyage.is_over()
+}
+
 fn first_destination() -> Destination {
   Destination.from_id(router.query("tunnel") else "")
     else :canal(saved.records.first_unfinished() else :duckling)

@@ -3,17 +3,6 @@ import ./game
 import ./heron
 import ./rules/letters { letter_for_key }
 
-// Enter leaves an ending, but not at first, since a fast typist may still be typing.
-var can_leave_ending = false
-
-task pause_at_ending {
-  restart on game.voyage.is_over()
-
-  @can_leave_ending = false
-  await sleep(800ms)
-  @can_leave_ending = game.voyage.is_over()
-}
-
 pub fn press(event: KeyEvent) {
   if not steer(event) { return }
   event.prevent_default()
@@ -43,5 +32,5 @@ fn steer(event: KeyEvent) -> Bool {
 }
 
 fn enter() {
-  if @can_leave_ending { game.go_on() } else { game.finish_word() }
+  if game.can_leave_ending { game.go_on() } else { game.finish_word() }
 }

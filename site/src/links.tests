@@ -1,5 +1,5 @@
 // The rules' own tests run as native code. These check that the browser digs the same tunnels.
-import test_tabs { BrowserTab, css, open_blank_tab }
+import test_tabs { BrowserTab, css, open_blank_tab, wait }
 import ./player { gauges, open_game, type_keys }
 import ./rules/advice { describe_ahead }
 import ./rules/destination { Destination }
@@ -24,6 +24,7 @@ test "a link opens the tunnel that its id names, and the best is saved under tha
 
   best = `{"score":` + "{diggers_score(voyage.tunnel).total()}" + `,"stars":3}`
   expect tab.stored(:local, "records") == `{"bests":{"` + id + `":` + best + `}}`
+  wait(1s)
   tab.click("Share")
   expect (tab.copied() else "").ends_with("/?tunnel={id}")
 }

@@ -1,4 +1,4 @@
-import test_tabs { BrowserTab, css }
+import test_tabs { BrowserTab, css, wait }
 import ./player { diggers_words, gauges, logbook, open_game, own_words, type_keys }
 
 with test_tabs
@@ -15,6 +15,7 @@ test "the best voyage is remembered, and the next visit starts at the next tunne
   tab = open_game()
   type_keys(tab, own_words)
   expect first_records(tab) == ["★★☆ Best 194", "☆☆☆"]
+  wait(1s)
   tab.click("Sail it again")
   type_keys(tab, diggers_words)
   tab.visit("/")

@@ -8,7 +8,9 @@ import ../rules/voyage { knocks_to_sink }
 import ./share { ShareButton }
 
 pub view Ending() {
-  if game.voyage.stage() == :arrived { <Arrival/> } else { <Wreck/> }
+  <fieldset disabled={not game.can_leave_ending}>
+    if game.voyage.stage() == :arrived { <Arrival/> } else { <Wreck/> }
+  </fieldset>
 }
 
 view Wreck() {
