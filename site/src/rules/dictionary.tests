@@ -18,6 +18,17 @@ test "nonsense and wrong forms aren't words" {
   expect not has(each("", "b", "boa ", "Boat", "gooses", "swimmed", "zzz"))
 }
 
+test "words that break the usual rules are spelled properly" {
+  (right, wrong) = each(
+    ("lochs", "loches"),
+    ("epochs", "epoches"),
+    ("unplugged", "unpluged"),
+    ("unplugging", "unpluging"),
+  )
+
+  expect has(right) and not has(wrong)
+}
+
 test "a prefix finds just what a plain search does" {
   prefix = each("", "a", "cana", "canal", "qx", "zucchini", "zz")
   expect starting_with(prefix) == words.filter(word => word.starts_with(prefix))
