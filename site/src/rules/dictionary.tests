@@ -29,6 +29,35 @@ test "words that break the usual rules are spelled properly" {
   expect has(right) and not has(wrong)
 }
 
+test "a verb with a prefix doubles its last letter just when the plain verb does" {
+  with_ing = Map.of(verbs.words().list().map(verb_forms), forms => (forms[0], forms[2]))
+  for prefix in "be de dis em en for fore mis out over re un under up with".words() {
+    for stem, form in with_ing {
+      longer = with_ing.get("{prefix}{stem}") else continue
+      expect longer == "{prefix}{form}"
+    }
+  }
+}
+
+// Spelling doesn't tell the ch of "arch" from that of "monarch", unless it follows n or t. So say a
+// new stem aloud, and either add it here or give its plural in the list.
+const soft_ch_stems = """
+  approach arch attach beach beech belch birch bleach breach brooch church coach couch crouch detach
+  enrich grouch gulch larch leach leech lurch march ostrich parch peach perch poach pooch porch pouch
+  preach reach research roach scorch screech sandwich search slouch speech squelch starch teach torch
+  touch vouch
+  """
+
+test "a stem that ends in ch takes -es just when that's soft" {
+  soft = soft_ch_stems.words().list()
+  all = nouns.words().list().map(noun_forms) + verbs.words().list().map(verb_forms)
+  for forms in all.filter(it => it[0].ends_with("ch")) {
+    stem = forms[0]
+    is_soft = stem.ends_with("nch") or stem.ends_with("tch") or soft.has(stem)
+    expect forms[1] == if is_soft { "{stem}es" } else { "{stem}s" }
+  }
+}
+
 test "a prefix finds just what a plain search does" {
   prefix = each("", "a", "cana", "canal", "qx", "zucchini", "zz")
   expect starting_with(prefix) == words.filter(word => word.starts_with(prefix))
