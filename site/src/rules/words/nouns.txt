@@ -85,7 +85,7 @@ economy edict edition editor eel effect effigy effort egg ego egret eight eighty
 elegy element elephant elevator eleven elf/elves elite elixir elk ellipse elm embassy ember emblem
 embryo emerald emergency emir emission emoji emotion emperor empire employee employer empress emu
 enamel encore ending enemy energy engine engineer enigma entity entrance entree entry envelope envoy
-enzyme eon epic episode epoch equation equator equinox era eraser ermine errand error essay essence
+enzyme eon epic episode epoch/epochs equation equator equinox era eraser ermine errand error essay essence
 estate estuary ethic euro evaluation eve evening event evil ewe ewer exam examination examiner
 example exception excess excision excursion exhibition expanse expansion expectation expense
 experiment expert explanation explorer explosion expression extension extent exterior extra extreme
@@ -150,7 +150,7 @@ lawyer layout lea leader leaflet league learner leather ledge ledger lee leech l
 legion legume lemming lemon lemur lender length lens lentil leopard lesson lettuce levee liar
 liberty library licence lichen lid life/lives lifeboat lifestyle lifetime lighter lighthouse lilac
 lily limb lime limerick limo limpet linen liner lining linnet lintel lion lioness lip liquid liquor
-listener liter litre liver livery lizard llama lobe lobster local locale location loch locker locket
+listener liter litre liver livery lizard llama lobe lobster local locale location loch/lochs locker locket
 locust lode lodger loft logbook logger login logo loin lollipop lolly loner loo lookout loon
 loophole lord lorry loser loss lot lotion lottery lotus louse/lice lout lover low lowland loyalty
 lozenge lullaby lunatic lung lupin lute luxury lynx lyre lyric

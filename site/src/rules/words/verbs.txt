@@ -211,7 +211,7 @@ tuck tug tumble tune tunnel turn tussle tutor twang tweak tweet twiddle twine tw
 twitch twitter type
 unbolt uncoil uncork uncover uncurl underline undermine understand/understood
 undertake/undertook/undertaken undress unearth unfold unfurl unhook unify unite unleash unload
-unlock unmask unmoor unnerve unpack unplug unravel unroll unscrew unseal unseat untangle untie
+unlock unmask unmoor unnerve unpack unplug+ unravel unroll unscrew unseal unseat untangle untie
 unveil unwind/unwound unwrap+ unzip+ update upend upgrade uphold/upheld uplift upload uproot
 upset+/upset urge use usher usurp utter
 vacate vacuum validate value vanish varnish vary vault veer veil vend vent venture verge verify vest
