@@ -1,4 +1,4 @@
-import test_tabs { css, wait }
+import test_tabs { BrowserTab, css, open_blank_tab, wait }
 import ./player { open_game, type_keys }
 
 with test_tabs
@@ -12,4 +12,20 @@ test "the whole game fits a phone or a short laptop, even after the window shrin
   space = tab.bounding_box("Space")
   expect space.y + space.height <= F64(height)
   expect not tab.overflows_horizontally(css("html"))
+}
+
+// Buttons are larger on a touch screen.
+fn open_by_touch() -> BrowserTab {
+  tab = open_blank_tab()
+  tab.add_touch_screen()
+  tab.visit("/?tunnel=2027-01-08")
+  tab.set_frame_rate(2)
+  tab
+}
+
+test "on a phone, the title is clear of the Tunnels button" {
+  tab = open_by_touch()
+  tab.resize(360, 700)
+  expect not tab.bounding_box(css("h1")).overlaps(tab.bounding_box("Tunnels"))
+  expect not tab.overflows_horizontally(css("h1"))
 }
