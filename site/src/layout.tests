@@ -29,3 +29,15 @@ test "on a phone, the title is clear of the Tunnels button" {
   expect not tab.bounding_box(css("h1")).overlaps(tab.bounding_box("Tunnels"))
   expect not tab.overflows_horizontally(css("h1"))
 }
+
+test "at any width, each part of the header has its own room" {
+  set_time_limit(120s)
+  tab = if each(true, false) { open_by_touch() } else { open_game() }
+  parts = css("#game > header :is(h1, p, button, .gauges div)")
+  for width in [320, 360, 390, 430, 600, 768, 960, 961, 1280] {
+    tab.resize(width, 800)
+    expect not tab.overflows_horizontally(parts) and not tab.overflows_horizontally(css("html"))
+    boxes = tab.bounding_boxes(parts)
+    for i, box in boxes { expect not boxes[..i].any(other => other.overlaps(box)) }
+  }
+}
