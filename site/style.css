@@ -58,7 +58,8 @@ hgroup, .tools { flex: 1 1 0 }
 
 @media (max-width: 60rem) {
   #game > header { padding: .4rem .75rem; gap: .2rem }
-  h1 { font-size: 1.05rem; white-space: nowrap }
+  h1 { font-size: min(1.05rem, 3.9vw) }
+  .tools { flex: none }
   .gauges { order: 1; flex-basis: 100%; justify-content: space-around; gap: 0 }
   .gauges dd { font-size: 1rem }
 }
