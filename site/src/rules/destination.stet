@@ -43,6 +43,8 @@ pub fn Destination.rock(self) -> Rock {
   if self is :canal(stop) { stop.rock } else { Rock.all[@seed().floor_mod(Rock.all.size)] }
 }
 
+// Digging may only draw by `below`, `float` and the other calls that `stet doc random` promises to
+// keep the same between releases.
 pub fn Destination.tunnel(self) -> Tunnel {
   var rng = random.new(@seed())
   (words, spare_room) = match self {

@@ -26,7 +26,7 @@ pub fn dig(route: Phrase, spare_room: F64, edit rng: Rng) -> Tunnel {
 // Opens a few columns at a time, which is easier to read than a scatter of single ones.
 fn open_stretches(length: Size, share: F64, edit rng: Rng) -> List<Bool> {
   var is_open = List<Bool>()
-  while is_open.size < length { is_open.grow_by(rng.between(2, 3), rng.chance(share)) }
+  while is_open.size < length { is_open.grow_by(2 + rng.below(2), rng.float() < share) }
   is_open.truncate(length)
   is_open
 }
