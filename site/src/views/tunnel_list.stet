@@ -12,7 +12,7 @@ pub view TunnelList(on.close) {
   var today = locale.local_date(Clock.now())
 
   <Panel title="Tunnels" on.close={on.close()}>
-    <p>"The further along the canal, the less room to spare."</p>
+    <p>"Tunnels further along the canal tend to have less room to spare."</p>
     <div class="tunnels">
       for stop in Stop.all {
         <TunnelButton
