@@ -53,21 +53,23 @@ These are the choices made where SPEC.md is silent:
 - **Every tunnel is carved around a sequence of words.** They're all listed and different. They fill
   the tunnel exactly, fit every column and catch every prize. Sailed without a knock, they earn three
   stars and the score to beat.
-- **No word is in a voyage twice.** A word is accepted just when it's listed and new.
+- **No word is in a voyage twice.** A word is accepted just when it's listed and new. It counts as
+  unlisted, or as already used, just when it is.
 - A boat has arrived just when its finished words reach the end, and has sunk just at its fifth knock.
   After that, no letter, Space, Backspace or Esc changes the voyage.
 - The score is the points of the finished words' letters inside the tunnel, plus 15 for each lantern
   with a tall letter in its column, and 25 for each coin with a deep one. Each star is earned just as
   described above, and only on arrival.
-- Each hinted word is listed, new, and clears the rock from where it's asked for. A hint has three
-  words if that many fit. The words that are counted as fitting are just the listed, new ones that
-  begin with what's been typed and clear the rock.
+- Each hinted word is listed, new, and clears the rock when it follows the finished words. A hint has
+  three different words if that many fit. The words that are counted as fitting are just the listed,
+  new ones that begin with what's been typed and clear the rock.
 - Each number that's written over the columns ahead is the place of that column's letter in the word.
 - An id leads back to its own destination, and no two destinations share an id or a seed.
 - Only a voyage that has arrived has a result to save, which is its own score and stars. Noting it
   never lowers a best score or its stars, or changes another tunnel's. When saved results are added
-  up, each tunnel gets its highest score and its most stars. The game's own code writes to local
-  storage only on finishing a word or switching the sound, and only saved.stet may write stored files.
+  up, each tunnel gets its highest score and its most stars, and one with no result gets none.
+- The game's own code writes to local storage only on finishing a word or switching the sound, and only
+  saved.stet may write stored files.
 
 ## Where the proofs stop
 
@@ -76,7 +78,8 @@ These are the choices made where SPEC.md is silent:
   so a test checks its order.
 - The claims are about calls that return. Digging a tunnel checks its sentence on every call, and a
   bad one would panic. Tests cover the twelve sentences, and every word that the others draw on.
-- Different seeds aren't proved to give different tunnels.
+- Different seeds aren't proved to give different tunnels, and a tunnel isn't proved to have any rock
+  or prizes.
 - The claims don't say that a key reaches its rule, or that the answer is shown or saved.
 
 ## What's only tested

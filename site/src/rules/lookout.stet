@@ -46,6 +46,11 @@ pub fn suggest(voyage: Voyage) -> List<Text> {
   claim every word in result { is_playable(voyage, word) }
   claim result.size == min(fitting_words(voyage).size, 3)
 
+  // No word is offered twice, unless it's listed twice.
+  claim every word: Text {
+    result.count(it => it == word) <= fitting_words(voyage).count(it => it == word)
+  }
+
   start = voyage.word_start()
   var words = fitting_words(voyage), rng = random.new(start)
   rng.shuffle(edit words)
@@ -54,6 +59,9 @@ pub fn suggest(voyage: Voyage) -> List<Text> {
     (missed, caught == 0, word.size > 6)
   })
 
+  prove is_permutation(words, fitting_words(voyage))
+  spec kept = min(words.size, hint_size)
+  prove words == words[..kept] + words[kept..]
   words.truncate(hint_size)
   words
 }

@@ -14,6 +14,11 @@ pub fn Phrase.new() -> Phrase { Phrase { words: [] } }
 
 // Reads words that have spaces between them, and fails if one is refused.
 pub fn Phrase.read(text: Str) -> Phrase {
+  claim if succeeds { result.words.size == text.words().list().size }
+  claim if succeeds {
+    every at, word in text.words().list() { result.words[at] == word }
+  }
+
   var phrase = Phrase()
   for word in text.words() { phrase.add(word) }
   phrase
@@ -31,6 +36,9 @@ pub fn Phrase.letters(self) -> List<u8> {
 }
 
 pub fn Phrase.refusal(self, word: Str) -> Refusal? {
+  claim (result == :not_listed) == not dictionary.has(word)
+  claim (result == :already_used) == @words.has(word)
+
   if not dictionary.has(word) { return :not_listed }
   if @words.has(word) { :already_used } else { none }
 }

@@ -17,7 +17,15 @@ pub Finish is Json
 pub data Records { bests: Map<Text, Best> = Map() }
 pub Records is Json
 
-pub fn Records.best(self, id: Str) -> Best { @bests.get(id) else Best {} }
+pub fn Records.best(self, id: Str) -> Best {
+  claim if @bests.has(id) {
+    @bests.get(id) == result
+  } else {
+    result.score == 0 and result.stars == 0
+  }
+
+  @bests.get(id) else Best {}
+}
 
 // The best score and the most stars may come from different voyages.
 pub fn Records.note(edit self, id: Str, latest: Best) {
