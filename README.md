@@ -14,6 +14,20 @@ Chromium.
     stet prove
     stet release        # writes the site to site/dist
 
+## Open questions for the owner
+
+- **Should a player have to read the tunnel?** Small letters fit anywhere, so the same ten words
+  ("anniversaries accessories commissions…") earn two stars in every named tunnel, and beat the
+  diggers' score in seven. Tall and deep letters could score more, which would outdate saved bests.
+- **Should an unfinished voyage be kept?** A reload, Start over or picking any tunnel, even the current
+  one, discards it without asking. It could be saved, or the page could ask first.
+- **Should a hint keep the half-typed word?** A new hint drops it, and could complete it instead.
+- **Should every best be shown?** Those for uncharted tunnels and past days are saved, but show nowhere.
+- **Must every tunnel have both prizes?** Of the uncharted ones, 143 have no lantern, and five have no
+  coin, such as no. 14643. Adding them would change published tunnels.
+- **Should it fit a phone on its side?** There, and on a phone under about 680 pixels tall, the keys
+  have to be scrolled to.
+
 ## How to play
 
 Type on a real keyboard, or on the one on the screen. **Space** or **Enter** finishes a word,
@@ -35,6 +49,7 @@ These are the choices made where SPEC.md is silent:
 - A letter that doesn't fit is a knock. The boat is stuck until you back off, and five knocks sink it.
 - A word that you back out of is no longer part of the voyage. Its points and prizes go, and it can
   be used again. Knocks and hints aren't given back.
+- A new hint drops the word that you're typing. Asking again in the same place does nothing.
 - The last word may stick out of the tunnel, but the letters outside score nothing.
 - An ending ignores Enter and clicks for its first 0.8 seconds, in case you're still typing.
 - The browser keeps your best score and stars for each tunnel. A reload starts the voyage again.
@@ -94,7 +109,8 @@ These are the choices made where SPEC.md is silent:
   A visit picks its first tunnel before those load, so after such a loss it may open one that's
   finished, until the next arrival.
 - What the page shows. Page tests read back the gauges and the ending, and read the canvas's pixels
-  for rock, prizes, mast, keel, map, and the column where the numbers go from one digit to two.
+  for rock, prizes, mast, keel, map, and the column where the numbers go from one digit to two. They
+  also check that nothing in the header overlaps, at nine widths.
 
 The scenery and the rest of the canvas's text were only looked at. Nobody has listened to the sound.
 
