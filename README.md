@@ -14,20 +14,6 @@ Chromium.
     stet prove
     stet release        # writes the site to site/dist
 
-## Open questions for the owner
-
-- **Should a player have to read the tunnel?** Small letters fit anywhere, so the same ten words
-  ("anniversaries accessories commissions…") earn two stars in every named tunnel, and beat the
-  diggers' score in seven. Tall and deep letters could score more, which would outdate saved bests.
-- **Should an unfinished voyage be kept?** A reload, Start over or picking any tunnel, even the current
-  one, discards it without asking. It could be saved, or the page could ask first.
-- **Should a hint keep the half-typed word?** A new hint drops it, and could complete it instead.
-- **Should every best be shown?** Those for uncharted tunnels and past days are saved, but show nowhere.
-- **Must every tunnel have both prizes?** Of the uncharted ones, 143 have no lantern, and five have no
-  coin, such as no. 14643. Adding them would change published tunnels.
-- **Should it fit a phone on its side?** There, and on a phone under about 680 pixels tall, the keys
-  have to be scrolled to.
-
 ## How to play
 
 Type on a real keyboard, or on the one on the screen. **Space** or **Enter** finishes a word,
@@ -52,7 +38,12 @@ These are the choices made where SPEC.md is silent:
 - A new hint drops the word that you're typing. Asking again in the same place does nothing.
 - The last word may stick out of the tunnel, but the letters outside score nothing.
 - An ending ignores Enter and clicks for its first 0.8 seconds, in case you're still typing.
-- The browser keeps your best score and stars for each tunnel. A reload starts the voyage again.
+- A tall or deep letter scores no more than a small one, apart from its prize. So long words of small
+  letters get through any tunnel, and may beat the diggers, but they catch nothing.
+- A tunnel needn't have both prizes. Of the uncharted ones, 143 have no lantern, and five have no coin.
+- Start over, picking another tunnel and a reload all start afresh without asking.
+- Only an arrival saves a result. The browser keeps your best score and most stars for each tunnel,
+  and the open tunnel's show by its name. A tunnel with no result shows neither.
 - Links and saved bests name a tunnel by its id, so a published tunnel must never change.
 
 ## What's proved
