@@ -5,6 +5,9 @@ import test_tabs { BrowserTab, css, open_tab }
 pub const diggers_words = "a little grey duck paddles under the low bridge "
 pub const own_words = "sailors swap swamp canoe is slow or never moves "
 
+// These stop four columns short of the end, with a better score than `own_words`.
+pub const unfinished_words = "anniversaries accessories commissions "
+
 // Few frames are drawn, which keeps the tests quick.
 pub fn open_game(address: Str = "/") -> BrowserTab {
   tab = open_tab(address)

@@ -1,5 +1,7 @@
 import test_tabs { BrowserTab, css, wait }
-import ./player { diggers_words, gauges, logbook, open_game, own_words, type_keys }
+import ./player {
+  diggers_words, gauges, logbook, open_game, own_words, type_keys, unfinished_words,
+}
 
 with test_tabs
 
@@ -79,6 +81,34 @@ test "a wreck leaves no record" {
   tab = open_game()
   type_keys(tab, "so b<b<b<b<b ")
   expect tab.stored(:local, "records") is none
+}
+
+test "Esc and Start over don't save an unfinished voyage's score" {
+  set_time_limit(120s)
+  tab = open_game()
+  type_keys(tab, unfinished_words)
+  expect gauges(tab) == "35/39 0/3 0/3 5/5 223"
+  tab.press("escape")
+  tab.click("Start over")
+  type_keys(tab, own_words)
+  expect first_records(tab) == ["★★☆ Best 194", "☆☆☆"]
+  tab.reload()
+  expect first_records(tab) == ["★★☆ Best 194", "☆☆☆"]
+}
+
+// A score that was saved without stars would only show after an arrival, so this ends with one.
+test "nothing else that's done short of arriving saves a score, and nor does a wreck" {
+  set_time_limit(120s)
+  tab = open_game()
+  type_keys(tab, "{unfinished_words}< ?zz <<")
+  tab.press("enter")
+  for button in ["Sound", "How to play", "Close", "Tunnels", "Close"] { tab.click(button) }
+  type_keys(tab, "g<g<g<g<g ")
+  wait(1s)
+  tab.click("Try again")
+  tab.reload()
+  type_keys(tab, own_words)
+  expect first_records(tab) == ["★★☆ Best 194", "☆☆☆"]
 }
 
 test "records that can't be read are treated as none" {
