@@ -71,9 +71,11 @@ These are the choices made where SPEC.md is silent:
   new ones that begin with what's been typed and clear the rock.
 - Each number that's written over the columns ahead is the place of that column's letter in the word.
 - An id leads back to its own destination, and no two destinations share an id or a seed.
-- Only a voyage that has arrived has a result to save, which is its own score and stars. Noting it
-  never lowers a best score or its stars, or changes another tunnel's. When saved results are added
-  up, each tunnel gets its highest score and its most stars, and one with no result gets none.
+- Only a voyage that has arrived has a result to save, which is its own score and stars. Code outside
+  rules/records.stet that builds a result in another way doesn't compile, unless it reads one from JSON.
+- Noting a result never lowers a best score or its stars, or changes another tunnel's. When saved
+  results are added up, each tunnel gets its highest score and its most stars, and one with no result
+  gets none.
 - The game's own code writes to local storage only on finishing a word or switching the sound, and only
   saved.stet may write stored files.
 

@@ -12,7 +12,7 @@ import ./views/toolbar { Toolbar }
 
 // Nothing is saved but the choice of sound, and the result of a voyage as its last word is
 // finished. `storage.records` writes its files from a task of its own, which no claim can name, so
-// package.stet limits who may use it.
+// package.stet limits who may use it, and the type Finish limits what it can be given.
 claim never uses Storage.set except [saved.note, sound.toggle, Storage.set_file]
 claim never uses saved.note except [game.finish_word]
 

@@ -4,7 +4,8 @@ import ./rules/advice { advise }
 import ./rules/destination { Destination, uncharted_count }
 import ./rules/letters { Letter }
 import ./rules/phrase { Refusal }
-import ./rules/score { record_of, score_of }
+import ./rules/records { finish_of }
+import ./rules/score { score_of }
 import ./rules/voyage { Voyage }
 import ./saved
 
@@ -73,7 +74,7 @@ pub fn type_letter(letter: Letter) {
 pub fn finish_word() {
   if @voyage.is_over() { return }
   @voyage.finish_word() catch reason { @refusal = reason }
-  if record_of(@voyage) is some(latest) { saved.note(@destination, latest) }
+  if finish_of(@destination, @voyage) is some(finish) { saved.note(finish) }
 }
 
 pub fn back_up() {

@@ -1,15 +1,14 @@
 // What the browser remembers between visits.
 import page
 import storage
-import ./rules/destination { Destination }
-import ./rules/records { Best, Finish, Records }
+import ./rules/records { Finish, Records }
 
 // Each is written once, under a new key, so no tab can overwrite another's.
 live finishes = storage.records<Finish>("finishes")
 
 // The finishes take a moment to load, and this is there at once, to choose the first tunnel by. It
 // may lack the latest ones, and it may have bests from a build that kept no finishes.
-live summary = storage.slot("records", Records {})
+live summary = storage.slot("records", Records())
 
 pub live records = combine(@summary.value, @finishes.all.values())
 
@@ -18,8 +17,8 @@ fn combine(take known: Records, more: [Finish]) -> Records {
   known
 }
 
-pub fn note(destination: Destination, earned: Best) {
-  @finishes.set(page.uuid(), Finish { id: destination.id(), earned })
+pub fn note(finish: Finish) {
+  @finishes.set(page.uuid(), finish)
   all = @finishes.all.values()
   @summary.change(it => it.note_all(all))
 }

@@ -1,6 +1,9 @@
 // The best that the player has done in each tunnel.
 import json { Json }
 import ./canal { Stop }
+import ./destination { Destination }
+import ./score { record_of }
+import ./voyage { Voyage }
 
 pub type StarCount = Int where 0 <= it <= 3
 
@@ -9,13 +12,25 @@ pub fn star_row(stars: StarCount) -> Text { "★".repeat(stars) + "☆".repeat(3
 pub data Best { score: Int = 0, stars: StarCount = 0 }
 pub Best is Json
 
-// How one voyage ended, in the destination that has this id.
-pub data Finish { id: Text, earned: Best }
+// One arrival, in the destination that has this id. Its fields are private, so other files can only
+// make one from a voyage that has arrived, and have nothing else to save.
+pub type Finish { id: Text, earned: Best }
 pub Finish is Json
 
-// The keys are the ids of destinations.
-pub data Records { bests: Map<Text, Best> = Map() }
+pub fn finish_of(destination: Destination, voyage: Voyage) -> Finish? {
+  claim (result is not none) == (voyage.stage() == :arrived)
+  claim if result is some(finish) {
+    finish.id == destination.id() and record_of(voyage) == finish.earned
+  }
+
+  Finish { id: destination.id(), earned: try record_of(voyage) }
+}
+
+// The keys are the ids of destinations. Other files can only add to these by a Finish.
+pub type Records { bests: Map<Text, Best> = Map() }
 pub Records is Json
+
+pub fn Records.new() -> Records { Records {} }
 
 pub fn Records.best(self, id: Str) -> Best {
   claim if @bests.has(id) {
@@ -28,7 +43,7 @@ pub fn Records.best(self, id: Str) -> Best {
 }
 
 // The best score and the most stars may come from different voyages.
-pub fn Records.note(edit self, id: Str, latest: Best) {
+fn Records.note(edit self, id: Str, latest: Best) {
   claim @best(id).score == max(old @best(id).score, latest.score)
   claim @best(id).stars == max(old @best(id).stars, latest.stars)
   claim every other, best in old @bests { other == id or @bests.get(other) == best }
