@@ -128,6 +128,20 @@ test "picking a tunnel in the middle of a word starts afresh, and gives the keys
   expect logbook(tab) == ["one +6"]
 }
 
+fn pick(tab: BrowserTab, name: Str) {
+  tab.click("Tunnels")
+  tab.click(css("b", text: name))
+}
+
+test "picking the tunnel that you're in only closes the list" {
+  tab = open_game()
+  type_keys(tab, "a little gr")
+  pick(tab, "1. Duckling Cut")
+  expect gauges(tab) == "9/39 1/3 0/3 5/5 37" and tab.count(css("dialog")) == 0
+  type_keys(tab, "ey ")
+  expect gauges(tab) == "11/39 1/3 1/3 5/5 72"
+}
+
 test "keys don't reach the boat through the dialog" {
   tab = open_game()
   type_keys(tab, "so")
