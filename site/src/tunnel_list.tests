@@ -142,6 +142,31 @@ test "picking the tunnel that you're in only closes the list" {
   expect gauges(tab) == "11/39 1/3 1/3 5/5 72"
 }
 
+test "picking the open tunnel keeps all of an unfinished voyage, and gives the keys back" {
+  set_time_limit(120s)
+  name = each("1. Duckling Cut", "Today’s tunnel")
+  tab = open_game(address: "/?tunnel=salt")
+  pick(tab, name)
+
+  // In turn, these leave a hint at the entrance, a finished word, a refusal and a jam.
+  for keys in ["?", "so ", "zz ", "bgbg"] {
+    type_keys(tab, keys)
+    shown = tab.screen()
+    pick(tab, name)
+    expect tab.screen() == shown and tab.is_focused(css("#game"))
+  }
+
+  expect gauges(tab).contains(" 4/5 ")
+}
+
+test "picking the open tunnel starts afresh after an arrival or a wreck" {
+  set_time_limit(120s)
+  tab = open_game()
+  type_keys(tab, each(diggers_words, "so b<b<b<b<b"))
+  pick(tab, "1. Duckling Cut")
+  expect gauges(tab) == "0/39 0/3 0/3 5/5 0"
+}
+
 test "keys don't reach the boat through the dialog" {
   tab = open_game()
   type_keys(tab, "so")
