@@ -41,7 +41,8 @@ These are the choices made where SPEC.md is silent:
 - A tall or deep letter scores no more than a small one, apart from its prize. So long words of small
   letters get through any tunnel, and may beat the diggers, but they catch nothing.
 - A tunnel needn't have both prizes. Of the uncharted ones, 143 have no lantern, and five have no coin.
-- Start over, picking another tunnel and a reload all start afresh without asking.
+- Start over, picking another tunnel and a reload all start afresh without asking. Picking the tunnel
+  that you're in only closes the list, unless the voyage is over.
 - Only an arrival saves a result. The browser keeps your best score and most stars for each tunnel,
   and the open tunnel's show by its name. A tunnel with no result shows neither.
 - Links and saved bests name a tunnel by its id, so a published tunnel must never change.

@@ -40,13 +40,17 @@ fn first_destination() -> Destination {
     else :canal(saved.records.first_unfinished() else :duckling)
 }
 
-pub fn sail_to(next: Destination) {
+fn sail_to(next: Destination) {
   @destination = next
   @voyage = Voyage(next.tunnel())
   @refusal = none
   @launches += 1
   router.replace("?tunnel={next.id()}")
   take_focus()
+}
+
+pub fn pick(next: Destination) {
+  if next == @destination and not @voyage.is_over() { take_focus() } else { sail_to(next) }
 }
 
 pub fn sail_uncharted() { sail_to(:uncharted(1 + Random.below(uncharted_count))) }

@@ -50,7 +50,7 @@ view TunnelButton(destination: Destination, name: Str, on.pick) {
     class="plain"
     aria-current={if destination == game.destination { "true" }}
     on.click={
-      game.sail_to(destination)
+      game.pick(destination)
       on.pick()
     }
   >
