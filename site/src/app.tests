@@ -19,6 +19,12 @@ test "the gauges and the logbook follow what's typed" {
   expect logbook(tab) == ["sail +10", "on +3", "a +1"]
 }
 
+test "long plain words are accepted" {
+  tab = open_game()
+  type_keys(tab, "consciousness ascender ")
+  expect gauges(tab) == "21/39 0/3 0/3 5/5 127"
+}
+
 test "Enter finishes a word, Escape drops one, and capitals count" {
   tab = open_game()
   type_keys(tab, "SO")

@@ -23,3 +23,17 @@ test "the word list can be searched without moving the boat" {
   expect tab.texts(css(".matches"))[0].ends_with(" more")
   expect gauges(tab) == "0/39 0/3 0/3 5/5 0"
 }
+
+test "the search finds a word's proper spelling, and no other" {
+  tab = open_game()
+  tab.click("How to play")
+  for word in ["panicking", "picnicked", "mimicking", "thirteenth"] {
+    tab.type(css("input"), word)
+    expect tab.texts(css(".matches"))[0].cut(',').0 == word
+  }
+
+  for word in ["panicing", "picniced", "rereaded"] {
+    tab.type(css("input"), word)
+    expect tab.texts(css(".matches")) == ["No word starts that way."]
+  }
+}

@@ -29,6 +29,19 @@ test "words that break the usual rules are spelled properly" {
   expect has(right) and not has(wrong)
 }
 
+test "plain words are listed with their usual forms" {
+  plain = """
+    consciousness nervousness seriousness reassurance reassurances responsibility responsibilities
+    beautifully strew strews strewing strewed strewn ascender ascenders descender descenders
+    mesmerize mesmerizes mesmerizing mesmerized reread rereads rereading thirteenth
+    panic panics panicking panicked picnic picnics picnicking picnicked
+    mimic mimics mimicking mimicked frolic frolics frolicking frolicked
+    """
+
+  expect plain.words().list().filter(word => not has(word)) == []
+  expect ["panicing", "picniced", "panicks", "rereaded"].filter(word => has(word)) == []
+}
+
 test "a verb with a prefix doubles its last letter just when the plain verb does" {
   with_ing = Map.of(verbs.words().list().map(verb_forms), forms => (forms[0], forms[2]))
   for prefix in "be de dis em en for fore mis out over re un under up with".words() {
