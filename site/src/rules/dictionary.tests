@@ -42,6 +42,16 @@ test "plain words are listed with their usual forms" {
   expect ["panicing", "picniced", "panicks", "rereaded"].filter(word => has(word)) == []
 }
 
+test "every number has its ordinal, and that has its plural" {
+  ordinals = """
+    first second third fourth fifth sixth seventh eighth ninth tenth eleventh twelfth thirteenth
+    fourteenth fifteenth sixteenth seventeenth eighteenth nineteenth twentieth thirtieth fortieth
+    fiftieth sixtieth seventieth eightieth ninetieth hundredth thousandth millionth billionth
+    """
+
+  expect ordinals.words().list().filter(word => not (has(word) and has("{word}s"))) == []
+}
+
 test "a verb with a prefix doubles its last letter just when the plain verb does" {
   with_ing = Map.of(verbs.words().list().map(verb_forms), forms => (forms[0], forms[2]))
   for prefix in "be de dis em en for fore mis out over re un under up with".words() {

@@ -20,6 +20,16 @@ test "a last letter doubles after one short vowel, or where the list says so" {
   expect verb_forms("row") == ["row", "rows", "rowing", "rowed"]
 }
 
+test "a verb that ends in ic takes a k before -ing and -ed" {
+  stem = each("panic", "picnic", "mimic", "frolic", "traffic", "magic")
+  expect verb_forms(stem) == [stem, "{stem}s", "{stem}king", "{stem}ked"]
+}
+
+test "a c after a consonant takes no k" {
+  expect verb_forms("arc") == ["arc", "arcs", "arcing", "arced"]
+  expect verb_forms("sync") == ["sync", "syncs", "syncing", "synced"]
+}
+
 test "irregular forms take the place of regular ones" {
   expect verb_forms("swim/swam/swum") == ["swim", "swims", "swimming", "swam", "swum"]
   expect verb_forms("begin+/began") == ["begin", "begins", "beginning", "began"]
