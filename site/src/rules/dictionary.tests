@@ -36,6 +36,7 @@ test "plain words are listed with their usual forms" {
     mesmerize mesmerizes mesmerizing mesmerized reread rereads rereading thirteenth
     panic panics panicking panicked picnic picnics picnicking picnicked
     mimic mimics mimicking mimicked frolic frolics frolicking frolicked
+    kneeled speeded strived quizzing vetoing singes singeing
     """
 
   expect plain.words().list().filter(word => not has(word)) == []

@@ -53,7 +53,9 @@ fn Entry.with_e(self, rest: Str) -> Text {
   if @stem.ends_with("e") { "{@stem}{rest}" } else { "{@doubled()}e{rest}" }
 }
 
+// The c of "panic" doubles as ck, which keeps it hard.
 fn Entry.doubled(self) -> Text {
+  if @stem.ends_with("ic") { return "{@stem}k" }
   if @doubles { "{@stem}{Char(@stem[@stem.size - 1])}" } else { @stem }
 }
 

@@ -10,7 +10,8 @@ announcement announcer anorak ant antelope antenna anthem antic antique antler a
 apartment apex aphid apology app appearance appetite apple appliance application appointment apricot
 apron aquarium aqueduct arbor arcade archer architect archive archway area arena argument aria ark
 armada armchair armful armor armour armpit army aroma arrangement array arrival arrow arsenal art
-artery article artisan artist ascent ash aside asp aspect aspen assassin assembly assessment asset
+artery article artisan artist ascender ascent ash aside asp aspect aspen assassin assembly
+assessment asset
 assignment assistant association assumption assurance aster asteroid athlete atlas atmosphere atoll
 atom attic attitude attorney attraction audience auger auk aunt aura aurora author authority auto
 autumn avalanche avatar avenue aversion aviary aviator avocado awl awning axiom axle azalea
@@ -20,7 +21,8 @@ barber bard barn barnacle baron barrel barrier baseball baseline basement basin 
 bass bassoon batch bath bathroom bathtub baton batten battery bauble bayou bazaar beacon beagle beak
 beaker bean beard bearer beast beater beau beauty beaver beck bedroom bee beech beehive beer beet
 beetle beggar beginner beginning behavior behaviour being belfry belief believer bell belle belly
-bench beret berry beta bevel beverage bevy bib bible bicycle bidder biker bikini bilge billion bin
+bench beret berry beta bevel beverage bevy bib bible bicycle bidder biker bikini bilge billion
+billionth bin
 binder binge biography biome biped birch bird birth birthday biscuit bishop bistro bit black
 blackbird blade blanket blazer blemish blender blessing blight blimp blip blizzard blob bloc bloke
 blonde blotch blouse blower blue bluebell blurb boa boar boater boathouse bobbin bobcat body bog
@@ -69,7 +71,8 @@ dad daddy daffodil dagger dahlia dairy daisy dale dame damsel damson dancer dand
 database daughter day daydream deacon deadline dealer dean dear death debit debt debtor debut decade
 decal decimal decision decoration decoy deed default defect defence defense deficit definition
 degree deity deli delivery dell delta deluge demo demon den density dentist department departure
-depot depth deputy derby descent description designer desk desktop despot dessert destination
+depot depth deputy derby descender descent description designer desk desktop despot dessert
+destination
 destiny detective detour deuce device devil diagram dialect dialog dialogue diameter diamond diaper
 diary dictionary diesel diet difference difficulty digger digit dike dilemma dime dimension dimple
 din diner dinghy dinner dinosaur diode diploma dipper direction director directory dirge disaster
@@ -81,8 +84,10 @@ drawer drawing dray dreamer dresser drifter driver droplet drover druid drummer 
 duckling duct dud dude due duet dugout duke dummy dumpling dune dungeon duo duster duty duvet dynamo
 dynasty
 eagle ear earl earner earring earth earthquake earwig easel eater eave echo/echoes eclair economist
-economy edict edition editor eel effect effigy effort egg ego egret eight eighty elder election
-elegy element elephant elevator eleven elf/elves elite elixir elk ellipse elm embassy ember emblem
+economy edict edition editor eel effect effigy effort egg ego egret eight eighteenth eighth
+eightieth eighty elder election
+elegy element elephant elevator eleven eleventh elf/elves elite elixir elk ellipse elm embassy ember
+emblem
 embryo emerald emergency emir emission emoji emotion emperor empire employee employer empress emu
 enamel encore ending enemy energy engine engineer enigma entity entrance entree entry envelope envoy
 enzyme eon epic episode epoch/epochs equation equator equinox era eraser ermine errand error essay essence
@@ -93,13 +98,16 @@ eyeball eyebrow eyelash eyelet eyelid eyrie
 fable fabric facade facet facility fact faction factory faculty fad failure fair fairy faith falcon
 family famine fanatic fanfare fang fantasy farce farmer fat fate father faucet faun favorite
 favourite feat feather fedora fee feeder feeler feeling feint feline fellow felon female fen fencer
-fender fern ferret festival fete fever fiasco fiber fibre fiction fiddler fiend fiesta fife fifth
+fender fern ferret festival fete fever fiasco fiber fibre fiction fiddler fiend fiesta fife
+fifteenth fifth fiftieth
 fifty fig fighter filly fin final finale finch finder fir firefly fireman/firemen fireplace firework
 firm first fisher fissure fist five fixer fixture fjord flagon flamingo flan flannel flask flat flaw
 flea fleck fleece fleet flier flight flint flipper floe florist flour flue fluid fluke flume flurry
 flute flyer foal fob foe foghorn folder folio folk follower folly font food foot/feet football
-footpath footprint footstep foray forearm forehead forest forger formula fort fortress fortune forty
-forum fossil foundation founder foundry fount fountain four fourth fowl fox foxglove foyer fraction
+footpath footprint footstep foray forearm forehead forest forger formula fort fortieth fortress
+fortune forty
+forum fossil foundation founder foundry fount fountain four fourteenth fourth fowl fox foxglove
+foyer fraction
 fracture fragment fragrance framework franc fraud freckle freezer freight frenzy fresco friar fridge
 friend friendship frieze frigate fright frill fringe fritter frock frog frond frontier fruit fugue
 funeral funnel fur furlong furnace furrow fury futon future
@@ -125,7 +133,8 @@ herb hermit hero/heroes heroine heron herring hex hexagon hiccup hideout high hi
 hill hillock hillside hilltop hilt hind hip hippo historian history hive hob hobby hobo holder
 holiday holly home homeland honey hood hoodie hoof/hooves/hoofs hoop hopper horde horizon hormone
 horn hornet horror horse horseshoe hose hospital hostage hostel hostess hotel hour houseboat
-household hovel hub hue hulk hull human humor humour hump hundred hunk hunter hurdle hurricane
+household hovel hub hue hulk hull human humor humour hump hundred hundredth hunk hunter hurdle
+hurricane
 husband husk hut hutch hybrid hydra hydrant hyena hymn hyphen hypothesis/hypotheses
 ibex ibis iceberg icebox icicle icon idea ideal identity idiom idiot idler idol idyll igloo iguana
 ill illness illusion image immigrant imp impala impression improvement impulse incentive incident
@@ -164,7 +173,8 @@ matador material matinee matron mattress maw maxim maximum mayfly mayor maze mea
 meaning measurement meat mechanic mechanism medal median medic medicine medium medley meerkat
 meeting melody melon member meme memento memo memoir memorial memory mentor menu merchant mercy
 merger meringue mermaid mesa messenger metal metaphor meteor meter method metre metro microbe
-microwave middle midge migrant mile milestone miller million mimic mimosa minaret miner mineral mini
+microwave middle midge migrant mile milestone miller million millionth mimic mimosa minaret miner
+mineral mini
 minim minimum minion minister ministry minivan mink minnow minor minority minstrel minuet minus
 minute miracle mirage miser misery misfit mishap missile mission missive mister mite mitt mitten
 mixer mixture moat mobile moccasin mocha mode modem module mogul molar mole molecule mollusc mom
@@ -177,7 +187,8 @@ mussel mustang mutant mutation mutiny mutt myriad myrtle mystery mystic myth
 nacho nanny nape napkin nappy narrative narrator narrowboat narwhal nation native nature nave navel
 navigator navvy navy nay nebula neck necklace negative neighbor neighborhood neighbour nephew nerd
 nerve nettle network neuron neutron newbie newborn newcomer newspaper newt nib niche nickel nickname
-niece night nightingale nightmare nine ninety ninja ninth nit noble node nodule noise nomad nominee
+niece night nightingale nightmare nine nineteenth ninetieth ninety ninja ninth nit noble node nodule
+noise nomad nominee
 noodle nook noon noose norm nostril notation notebook notion nought noun nova novel novelty novice
 nozzle nuance nub nugget nuisance numeral nun nursery nut nutmeg nutshell nylon nymph
 oaf oak oar oarlock oasis/oases oat oath obelisk objective obligation oblong oboe observation
@@ -220,13 +231,15 @@ quirk quiz/quizzes quota
 rabbi rabbit rabble raccoon racer racket radar radiator radical radio radish raffle rafter rag
 raider railing railroad railway rainbow raincoat raindrop raisin rambler rampart ranch rancher
 ranger rapid rapier rapper raptor rarity rascal raspberry rat ratchet rating ratio raven ravine ray
-razor reaction reactor reader reading reality realm reaper rebate rebus receipt receiver reception
+razor reaction reactor reader reading reality realm reaper reassurance rebate rebus receipt receiver
+reception
 recess recession recipe recital recluse recorder recording recovery rectangle rector red reduction
 redwood reed reef referee reference reflection reflex refuge refugee regatta regent reggae regime
 regiment region regulation rejection relation relationship relative relic relief religion remainder
 reminder remnant removal remover rental replica reporter reptile republic reputation requirement
 rescuer researcher reservation reservoir residence resident residue resin resolution resonance
-resource response restaurant retina reunion revenue reverie reversal reviewer revision revival
+resource response responsibility restaurant retina reunion revenue reverie reversal reviewer
+revision revival
 revolution revue rhino rhythm rib ribbon rider ridge riff rift rill rim rind ringer ringlet rink
 riser rite ritual river riverbank riverbed rivulet roach road robber robbery robe robin robot rocker
 rocket rod rodent rodeo roe rogue role roller romance rondo roofer rooftop rook rookery rookie room
@@ -244,13 +257,15 @@ seaport seashell seashore second secret secretary sect section sector security s
 seeker seer seesaw segment seizure selection self/selves selfie seller semi semicolon seminar senate
 senator sender senior sensation sensor sentry sepal sequel sequence sequin serenade serf sergeant
 serial serif sermon serpent serum servant server serving sesame session settee setter setting
-settler setup seven seventh seventy sewer sex sextant shack shaft shaker shallot shallow sham shaman
+settler setup seven seventeenth seventh seventieth seventy sewer sex sextant shack shaft shaker
+shallot shallow sham shaman
 shampoo shamrock shank shanty shard shark shawl sheaf/sheaves sheath sheen sheepdog sheet
 shelf/shelves shepherd sherbet sheriff sherry shilling shin shingle shipment shipwreck shipyard
 shire shirt shoal shoe shoelace shopper shore short shortage shortcut shot shrew shrimp shrine shrub
 shutter shuttle sibling sickle sidewalk siding siege sierra siesta sigma signature signboard signet
 signpost silk sill silo silver simile sinew singer single sinker sinner sinus sir siren sister sitar
-sitcom site sitter situation six sixth sixty skater skein skeleton skewer skier skiff skill skillet
+sitcom site sitter situation six sixteenth sixth sixtieth sixty skater skein skeleton skewer skier
+skiff skill skillet
 skipper skit skittle skull skunk sky skylark skylight skyline slab slalom slat slayer sledge sleeper
 sleeve sleigh sleuth slicer slider slipper slipway sliver slob sloe slogan sloop sloth slum smith
 smithy smock smoker smuggler snail snapper snapshot sneaker sniper snippet snob snorer snorkel snout
@@ -276,8 +291,10 @@ teaspoon technique technology teddy teen teenager telegram telescope television 
 temperature tempest template temple tempo ten tenant tendency tender tendon tendril tenet tenon
 tenor tension tent tentacle tenth tenure tepee terminal termite tern terrace terrain terrier
 territory terror tester textile texture theater theatre theft theme theorem theory therapy thermos
-thesis/theses thicket thief/thieves thigh thimble thing thinker third thirst thirty thistle thong
-thorn thought thousand threat three threshold thriller throat throne thrush thug tiara tibia tic
+thesis/theses thicket thief/thieves thigh thimble thing thinker third thirst thirteenth thirtieth
+thirty thistle thong
+thorn thought thousand thousandth threat three threshold thriller throat throne thrush thug tiara
+tibia tic
 ticker ticket tide tier tiff tiger tigress tiller timber timer timing tin tinge tipple tirade titan
 tithe toad toadstool toaster toddler toffee toga toilet token tomato/tomatoes tomb tomcat tome
 tomorrow ton toner tong tongue tonic tonne tonsil tool toolbox tooth/teeth topaz topic topping tor
@@ -289,7 +306,8 @@ tress trestle triad trial triangle tribe tribute tricycle trident trifle trike t
 trivet trolley trombone trooper trope trophy tropic trough troupe trouser trout trove trowel truant
 truce trucker truffle trunk trustee truth tsar tub tuba tube tuber tuft tugboat tulip tumbler tummy
 tumor tumult tuna tuner tunic turban turbine tureen turf turkey turnip turret turtle tusk tutu
-tuxedo tweed twelve twenty twig twin twinge twister twit two tycoon typhoon typist typo tyrant tyre
+tuxedo tweed twelfth twelve twentieth twenty twig twin twinge twister twit two tycoon typhoon typist
+typo tyrant tyre
 udder ukulele ulcer umbrella umpire uncle unicorn uniform union unit universe university upturn
 urchin urn usage user utensil utility utopia
 vacancy vacation vaccine vagabond vale valet valley valve vamp vampire van vandal vane vapor vapour

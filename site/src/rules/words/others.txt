@@ -20,7 +20,8 @@ automatic available avarice avast averse avian aviation avid avidly avionics awa
 away awesome awful awfully awhile awkward awry ax axial axis aye azure
 baa backward backwards bacon bacteria bade badly baggage bah baleful ballast balsa banal bane
 bankrupt banter barbed barefoot barely barley baroque barren basal basalt bashful basic basically
-basics basil basis batty be beady bearded beautiful because bedlam bedrock bedside bedtime beef
+basics basil basis batty be beady bearded beautiful beautifully because bedlam bedrock bedside
+bedtime beef
 beefy been beeswax befall befell befit before beget behalf behind beige belated beloved below
 bemused beneath benign bereft berserk beryl beset beside besides between betwixt beware beyond
 biceps bile binary bingo biology birdsong bison bitter bitterly bitterness blah blatant bleary
@@ -41,7 +42,8 @@ clockwork closely closeness clothes clout coarsely coastal cocky cocoa cod coerc
 coke coldly colic colonial colorful colossal colourful comely comfortable comical commerce
 commercial commonly communication compact competent competition competitive completely compost
 concave concern concise concrete confetti confidence confident confidently confusion congress conic
-conical conscious consensus consent conservation conservative considerable consistent constantly
+conical conscious consciousness consensus consent conservation conservative considerable consistent
+constantly
 construction contempt continuous contrary controversy convenience convenient convex cookery coolly
 cooperation copyright cordial corduroy corporate corps corpus correctly corrosion corrosive cosiness
 cosmic cosmos could counsel countless countryside courage courteous courtesy coverage covert coyly
@@ -62,7 +64,7 @@ dreadful dregs dressy driftwood drily drivel droll droopy dross drought drunken 
 duh duly dung durable duration duress during dusk dutiful dynamic
 each eager eagerly earnest earnings earthen earthly earwax easily easiness east eastern eastward
 ebony echoed echoing ecology economic economical economics ecru ecstasy eczema edible education
-educational eerily eeriness effective efficient eh eighteen eighth either elaborate elastic elated
+educational eerily eeriness effective efficient eh eighteen either elaborate elastic elated
 elation elderly eldest electric electricity elegance elegant elfin eligible eloquent else elsewhere
 elusive eminence eminent emotional empathy emphasis employment endless endlessly ennui enormous
 enough entertainment enthusiasm entire entirely entropy envious environment epoxy equality equally
@@ -145,7 +147,8 @@ multiple mundane murk muscular mush music musk musky muslin must mustard mutely 
 myopic myrrh myself mysterious mystical mythic mythical
 nadir nah naive naked nameless namely narrowly nary nasal natal national nationwide natty natural
 naturally naught nausea nauseous nautical naval nearby nearly nearness nearside neatly necessarily
-necessary necessity nectar needless neither nemesis neon nervous nervously nervy nether neural
+necessary necessity nectar needless neither nemesis neon nervous nervously nervousness nervy nether
+neural
 neutral never nevermore newly newness news next nexus nicely niceness nigh nightfall nightly nil
 nimbly nimbus nineteen nirvana nitrogen nix no nobly nobody nocturnal noes noir noisily noisiness
 noisome nomadic nominal none nonetheless nonsense nonstop nonunion nope nor normal normally north
@@ -161,7 +164,7 @@ others otherwise ouch ought our ours ourselves out outback outdid outdo outdone 
 outer outlay outright outs outset outside outstanding outward outwards over overboard overcast
 overdid overdo overdone overdue overgrown overhang overhead overkill overland overly overnight
 oversaw overseas oversize overt overtime ow ownership oxygen ozone
-pa pacific painful painless pajamas pallid pallor paltry panache panicked panicky papal papery
+pa pacific painful painless pajamas pallid pallor paltry panache panicky papal papery
 paprika papyrus par paradise parallel parchment parity parley parliament parole parsley partial
 particular particularly partly passionate passive pathetic pathos patience patiently patina payday
 payoff payroll peace peaceful peachy pearly peat peaty peculiar peeved peevish pelvis penal penance
@@ -177,7 +180,7 @@ previous previously pricey primal primarily primary primitive pristine privacy p
 probably productive professional profound profuse progressive prominent promptly prone pronto proper
 properly prose protection proudly prowess prudent psst psyche psychic psychology public publicity
 publicly puce pug pumice punctual pungent purely purity putrid putty pyjamas pyrite
-quantum quartz quasi queenly queer quickly quid quietly quite quizzed quorum
+quantum quartz quasi queenly queer quickly quid quietly quite quizzed quizzing quorum
 rabid rabies racial racism radial radiance radiant radii radium radius radon ragged ragtag rainfall
 rainwater rakish ramen rampant rancid rancor random randomly rapidly rapport rapt rapture rarely
 rareness rashly raspy rather rational rattan ratty raucous ravenous ravioli rawness rayon readable
@@ -196,10 +199,12 @@ scarcity scarlet scenery scenic scientific scornful scot scrappy scrawny scree s
 seafood seaman seamen seamless seamy seasick seaside seasonal seaward seaweed seaworthy secondary
 secrecy secretly secular securely sedate sediment seemly seismic seldom selfish senile sensible
 sensitive sensory sensual sensuous separately sepia serene serenity series serious seriously
+seriousness
 seventeen several severely sewage sexual shadowy shale shall shalt shameful shapely sharply she
 sheep sheepish shh shipshape shod shoddy shoreline shorn shortly should shush shyly shyness sickly
 sickness sideways sienna significant silent silently silica silicon silken silt silty silvery sim
-simian similar similarly simplicity simply since sincerely sine sinewy sinful singe singed singly
+simian similar similarly simplicity simply since sincerely sine sinewy sinful singe singed singeing
+singes singly
 singular sinister sinuous sis sisal sixteen skilful skilled skillful skimpy skyward slag slang
 slapdash sleepless sleet slender slightly slime slippery slowly sludge sluggish slush slushy slyly
 smog smoothly smugly snazzy snide snooker snooty snot snowfall snowman snowmen snuck snugly so sober
@@ -230,7 +235,7 @@ tireless tiresome tissue tissues to toasty tobacco today toddy tofu together tol
 tonal tonight too toothy topical topmost torchlight torpid torpor torque torrid totally touchy
 tourism toward towards toxic traditional traffic tragic tranquil traveling treacle treason
 tremendous tribal tripe trite trivia trivial tropical truly truthful tubby tubular tuition tundra
-tuneful turbid turbo turgid turmoil turquoise tut tux twain twee tweezers twelfth twice twilight
+tuneful turbid turbo turgid turmoil turquoise tut tux twain twee tweezers twice twilight
 twisty typical typically tyranny
 ugh ultimate ultra um umber umpteen ums unable unaided unarmed unaware unawares unborn unbound
 unbroken uncanny uncertain unchanged unclean unclear uncommon unconscious uncool uncouth uncut
@@ -247,7 +252,8 @@ usually utmost utterly
 vacant vacuous vagrant vaguely vainly vainness valiant valid valor valour valuable vanilla vanity
 vantage vapid variance various vastly veal vellum velour velvet velvety venal vengeance venison
 venomous verbal verbose verdant verily verity vermin vernal versus vertical vertigo verve very
-vetoed via viable vibrant vicarious vicinity vicious vigilant vigor vigorous vigour vim vinegar
+vetoed vetoing via viable vibrant vicarious vicinity vicious vigilant vigor vigorous vigour vim
+vinegar
 violence violent viral virtual virtually virtuous viscous visible visibly visually vital vitality
 vivacious vivid vividly vodka vogue volatile volcanic voluntary voodoo voracious vulgar vulnerable
 wan wanly wanton warfare warily wariness warlike warmly warmth wartime warty was wasabi wasteful

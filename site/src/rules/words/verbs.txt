@@ -76,7 +76,8 @@ flinch fling/flung flip flirt flit float flock flog flood floor flop floss floun
 flow flower fluff flush fluster flutter fly/flew/flown foam focus fog foil fold follow fool forage
 forbid+/forbade/forbidden force ford forecast/forecast foresee/foresaw/foreseen forfeit forge
 forget+/forgot/forgotten forgive/forgave/forgiven fork form format+ forsake/forsook/forsaken foster
-foul found frame fray freak free freeze/froze/frozen freshen fret frighten frisk front frost froth
+foul found frame fray freak free freeze/froze/frozen freshen fret frighten frisk frolic front frost
+froth
 frown frustrate fry fudge fuel fulfill fumble fume function fund furl furnish fuse fuss
 gag gain gallop gamble game gape garble garden gargle garnish gash gasp gather gauge gawk gaze gear
 generate gesture get/got/gotten gift giggle gild give/gave/given glance glare glaze gleam glean
@@ -99,7 +100,7 @@ interrupt interview introduce intrude invade invent invert invest investigate in
 involve irk iron irritate isolate issue itch iterate
 jab jabber jack jail jam jangle jar jeer jerk jest jet jig jiggle jilt jingle jinx jive jog join
 joke jolt jostle jot journey joust judge juggle jumble jump justify jut
-keel keep/kept key kick kid kidnap+ kill kindle kiss knead kneel/knelt knit knock knot
+keel keep/kept key kick kid kidnap+ kill kindle kiss knead kneel/kneeled/knelt knit knock knot
 know/knew/known
 label labor labour lace lack ladle lag lament lance land lap lapse lash last latch lather laud laugh
 launch launder lay/laid layer laze leach lead/led leaf leak lean leap/leaped/leapt
@@ -111,7 +112,8 @@ love lower lug lull lumber lump lunch lunge lurch lure lurk
 magnify mail maim maintain make/made man manage mangle manifest manufacture map mar march mark
 market maroon marry marvel mash mask mass massage master match mate matter mature maul mean/meant
 meander measure meddle meet/met meld mellow melt memorize menace mend mention meow merge merit mesh
-mess message mew migrate milk mill mime mince mind mine mingle minimize mint mire mirror
+mesmerize
+mess message mew migrate milk mill mime mimic mince mind mine mingle minimize mint mire mirror
 mislead/misled miss mist mistake/mistook/mistaken misuse mix moan mob mock model modify moisten
 moisturize mold molt monitor moo moor mop mope morph mosey motion motivate motor mould mount mourn
 mouth move mow muck muddle muffle mug mull multiply mumble munch murder murmur muse muster mutate
@@ -125,11 +127,13 @@ outgrow/outgrew/outgrown outlast outlaw outline outlive outrun+/outran outwit+ o
 overflow overhear/overheard overlap+ overlook override/overrode/overridden overrun+/overran
 oversee/oversaw/overseen overtake/overtook/overtaken overturn overuse overwhelm
 overwrite/overwrote/overwritten owe own
-pace pacify pack package pad paddle page pain paint pair pale palm pamper pan pant paper parade
+pace pacify pack package pad paddle page pain paint pair pale palm pamper pan panic pant paper
+parade
 parch pardon pare park parry parse part participate party pass paste pat patch patent patrol+ patter
 pattern pause pave paw pawn pay/paid peak peal peck pedal peddle peek peel peep peer peg pelt pen
 pepper perceive perch perfect perform perish perk permit+ perplex persist persuade peruse pester pet
-phase phone photograph phrase pick pickle picture piece pierce pile pilfer pilot pin pinch pine ping
+phase phone photograph phrase pick pickle picnic picture piece pierce pile pilfer pilot pin pinch
+pine ping
 pioneer pipe pique pit pitch pity pivot place plague plait plan plane plant plaster plate play plead
 please pleat pledge plod plop plot plough plow pluck plug plumb plummet plunder plunge ply poach
 pocket point poise poison poke pole police polish poll pollute ponder pool pop populate pore port
@@ -152,7 +156,8 @@ regard register regret+ regulate rehearse reign rein reinforce reissue reject re
 relax relay release relent relieve relish relive reload rely remain remake/remade remark remedy
 remember remind reminisce remit+ remix remove rename render renew renounce rent reopen repair
 repay/repaid repeal repeat repel+ repent replace replay reply report repose represent reproduce
-request require rerun+/reran rescue research resemble resent reserve reset+/reset reside resign
+request require reread/reread rerun+/reran rescue research resemble resent reserve reset+/reset
+reside resign
 resist resize resolve resort resound respect respond rest restart restore restrain restrict result
 resume retain retell/retold retire retort retrace retract retreat retrieve retry return reunite
 reuse rev revamp reveal revel revere reverse revert review revise revisit revive revoke revolt
@@ -179,7 +184,8 @@ smile smirk smite/smote/smitten smoke smooth smother smudge smuggle snack snag s
 snarl snatch sneak sneer sneeze sniff sniffle snip snipe snoop snooze snore snort snow snub snuff
 snuggle soak soap soar sob sock soften soil solder solve soothe sort sound sour source
 sow/sowed/sown space span spar spare spark sparkle spatter spawn speak/spoke/spoken spear specify
-speed/sped spell/spelled/spelt spend/spent spew spice spike spill/spilled/spilt spin/spun spiral
+speed/sped/speeded
+spell/spelled/spelt spend/spent spew spice spike spill/spilled/spilt spin/spun spiral
 spit/spat splash splay splice splinter split/split splutter spoil/spoiled/spoilt sponge sponsor
 spoof spook spool spoon sport spot spout sprain sprawl spray spread/spread spring/sprang/sprung
 sprinkle sprint sprout spur spurn spurt sputter spy squabble squander square squash squat squawk
@@ -188,8 +194,9 @@ stalk stall stammer stamp stand/stood staple star stare start startle starve sta
 stave stay steady steal/stole/stolen steam steep steer stem step stew stick/stuck stiffen stifle
 still stimulate sting/stung stink/stank/stunk stint stir stitch stock stoke stomp stone stoop stop
 store storm stow straddle straighten strain strand strangle strap stray streak stream strengthen
-stress stretch strew/strewn stride/strode strike/struck string/strung strip stripe
-strive/strove/striven stroke stroll structure struggle strum strut stub stud study stuff stumble
+stress stretch strew/strewed/strewn stride/strode strike/struck string/strung strip stripe
+strive/strived/strove/striven
+stroke stroll structure struggle strum strut stub stud study stuff stumble
 stump stun stunt stutter style subdue subject submerge submit+ subside substitute subtract succeed
 succumb suck sue suffer suffice sugar suggest suit sulk sum summarize summon sun sup supply support
 suppose suppress surf surface surge surmise surpass surprise surrender surround survey survive
