@@ -43,6 +43,9 @@ html, body { background: var(--night) }
 
 h1, h2, h3 { font-family: var(--font-heading) }
 h1 { font-size: 1.3rem; line-height: 1.2; color: inherit }
+hgroup { display: flex; flex-flow: row wrap; gap: 0 .6em }
+hgroup h1 { width: 100% }
+hgroup .stars { font-size: inherit; line-height: 1 }
 #game > header hgroup p { margin: 0; font-size: .85rem; color: var(--faint) }
 
 /* Its own pixels mustn't set its size, or it could grow but never shrink. */

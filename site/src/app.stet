@@ -3,6 +3,7 @@ import ./game
 import ./keys
 import ./saved
 import ./sound
+import ./views/best { StarsAndScore }
 import ./views/ending { Ending }
 import ./views/gauges { Gauges }
 import ./views/helm { Helm }
@@ -32,6 +33,7 @@ view Page() {
       <hgroup>
         <h1>"Low Bridge, Small Letters"</h1>
         <p>{game.destination.title()}</p>
+        if game.best.stars > 0 { <p><StarsAndScore best={game.best}/></p> }
       </hgroup>
       <Gauges/>
       <Toolbar/>

@@ -22,6 +22,7 @@ pub var launches = 0
 var refusal: Refusal? = none
 
 pub live score = score_of(@voyage)
+pub live best = saved.records.best(@destination.id())
 pub live advice = advise(@voyage, @refusal)
 
 // An ending takes no Enter or click at first, since a fast typist may still be typing.

@@ -6,6 +6,7 @@ import ../rules/canal { Stop }
 import ../rules/destination { Destination }
 import ../rules/records { star_row }
 import ../saved
+import ./best { StarsAndScore }
 import ./panel { Panel }
 
 pub view TunnelList(on.close) {
@@ -44,8 +45,6 @@ pub view TunnelList(on.close) {
 }
 
 view TunnelButton(destination: Destination, name: Str, on.pick) {
-  best = saved.records.best(destination.id())
-
   <button
     class="plain"
     aria-current={if destination == game.destination { "true" }}
@@ -56,12 +55,7 @@ view TunnelButton(destination: Destination, name: Str, on.pick) {
   >
     <Profile destination={destination}/>
     <b>{name}</b>
-    <small>
-      <span class="stars" role="img" aria-label={best.stars.with_noun("star", "stars")}>
-        {star_row(best.stars)}
-      </span>
-      if best.stars > 0 { " Best {best.score}" }
-    </small>
+    <small><StarsAndScore best={saved.records.best(destination.id())}/></small>
   </button>
 }
 
