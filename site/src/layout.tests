@@ -1,5 +1,5 @@
-import test_tabs { BrowserTab, css, open_blank_tab, wait }
-import ./player { open_game, type_keys }
+import test_tabs { css, wait }
+import ./player { open_by_touch, open_game, type_keys }
 
 with test_tabs
 
@@ -14,17 +14,8 @@ test "the whole game fits a phone or a short laptop, even after the window shrin
   expect not tab.overflows_horizontally(css("html"))
 }
 
-// Buttons are larger on a touch screen.
-fn open_by_touch() -> BrowserTab {
-  tab = open_blank_tab()
-  tab.add_touch_screen()
-  tab.visit("/?tunnel=2027-01-08")
-  tab.set_frame_rate(2)
-  tab
-}
-
 test "on a phone, the title is clear of the Tunnels button" {
-  tab = open_by_touch()
+  tab = open_by_touch(address: "/?tunnel=2027-01-08")
   tab.resize(360, 700)
   expect not tab.bounding_box(css("h1")).overlaps(tab.bounding_box("Tunnels"))
   expect not tab.overflows_horizontally(css("h1"))
@@ -32,7 +23,7 @@ test "on a phone, the title is clear of the Tunnels button" {
 
 test "at any width, each part of the header has its own room" {
   set_time_limit(120s)
-  tab = if each(true, false) { open_by_touch() } else { open_game() }
+  tab = if each(true, false) { open_by_touch(address: "/?tunnel=2027-01-08") } else { open_game() }
   parts = css("#game > header :is(h1, p, button, .gauges div)")
   for width in [320, 360, 390, 430, 600, 768, 960, 961, 1280] {
     tab.resize(width, 800)

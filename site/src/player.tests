@@ -1,5 +1,5 @@
 // What page tests do with a tab, and read back from it.
-import test_tabs { BrowserTab, css, open_tab }
+import test_tabs { BrowserTab, css, open_blank_tab, open_tab }
 
 // Two ways through the first tunnel. The second misses one lantern and one coin.
 pub const diggers_words = "a little grey duck paddles under the low bridge "
@@ -14,6 +14,17 @@ pub fn open_game(address: Str = "/") -> BrowserTab {
   tab.set_frame_rate(2)
   tab
 }
+
+// Buttons are larger on a touch screen.
+pub fn open_by_touch(address: Str = "/") -> BrowserTab {
+  tab = open_blank_tab()
+  tab.add_touch_screen()
+  tab.visit(address)
+  tab.set_frame_rate(2)
+  tab
+}
+
+pub const small_phones = [(800, 380), (667, 320), (375, 550), (390, 664)]
 
 // Presses these keys in turn, where < is Backspace.
 pub fn type_keys(tab: BrowserTab, keys: Str) {
