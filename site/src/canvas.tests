@@ -1,8 +1,8 @@
 // Reads the picture back, pixel by pixel. app.tests has a sketch of the tunnel that these sail.
 import test_tabs { BrowserTab, TestColor, css, wait }
-import ./player { open_game, type_keys }
+import ./player { open_by_touch, open_game, small_phones, type_keys }
 import ./scene/motion { looking_ahead }
-import ./scene/world { Camera, middle_of }
+import ./scene/world { Camera, deep_bed, left_of, middle_of, vault_top }
 
 with test_tabs
 
@@ -103,6 +103,26 @@ test "a prize's number is that of the letter which would catch it" {
   set_time_limit(120s)
   expect look_after("a ", 0).digit_count(10, font_size: 19) == 2
   expect look_after("so ", 1).digit_count(10, font_size: 19) == 1
+}
+
+test "a small phone shows the boat, and the roof, bed and numbers of eight columns ahead" {
+  set_time_limit(240s)
+  (width, height) = small_phones[each(0..small_phones.size)]
+  tab = open_by_touch()
+  tab.resize(width, height, pixel_ratio: 2.0)
+  type_keys(tab, "a little gr")
+  wait(3s)
+  sight = look(tab, 8)
+  camera = sight.camera
+  expect camera.right() >= left_of(17) and camera.top <= vault_top and camera.bottom() >= deep_bed
+
+  // The smallest numbers are 13 units tall.
+  expect 13.0 * camera.scale >= 7.5
+  hull = sight.color(8, 0.0, 4.0)
+  expect hull.r > 200 and hull.g < 100
+  expect List.filled_by(8, i => sight.roof(9 + i)).join("") == "##.##..."
+  expect List.filled_by(8, i => sight.bed(9 + i)).join("") == "#C####C#"
+  expect List.filled_by(8, i => sight.digit_count(9 + i)).all(digits => digits > 0)
 }
 
 // `y` is measured down from the top of the map, which has 11 units to a column.

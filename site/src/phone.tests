@@ -1,6 +1,6 @@
 // A player sees the tunnel and every key at the same time. canvas.tests reads the tunnel back.
-import test_tabs { BrowserTab, css }
-import ./player { advice, diggers_words, gauges, open_by_touch, small_phones }
+import test_tabs { BoundingBox, BrowserTab, css }
+import ./player { advice, diggers_words, gauges, open_by_touch, small_phones, type_keys }
 
 with test_tabs
 
@@ -54,4 +54,55 @@ test "a small phone shows an arrival's stars, score, buttons and best" {
   expect tab.texts(css(".ending button")) == ["Sail it again", "Share", "Next tunnel"]
   expect tab.texts(css("hgroup p")) == ["Duckling Cut", "★★★ Best 238"]
   expect_in_view(tab, at_ending, width, height)
+}
+
+// Common phones either way up, and the sizes on both sides of each change of layout in style.css.
+const other_screens = [
+  (360, 500), (360, 680), (360, 681), (360, 700), (412, 780), (568, 320), (640, 320), (641, 320),
+  (740, 300), (844, 390), (932, 430), (640, 497), (832, 680), (832, 681), (833, 560), (833, 561),
+  (961, 496), (961, 497), (1024, 768),
+]
+
+// Returns where the keys are on each screen, if the voyage is under way.
+fn expect_in_view_everywhere(tab: BrowserTab, parts: Str) -> List<BoundingBox> {
+  var keys = List<BoundingBox>()
+  for (width, height) in small_phones[..] + other_screens[..] {
+    tab.resize(width, height)
+    expect_in_view(tab, parts, width, height)
+    expect tab.bounding_box(css("canvas")).height >= 120.0
+    if parts == under_way { keys.append(tab.bounding_boxes(css(".key"))) }
+  }
+
+  keys
+}
+
+// No other tunnel has a longer name.
+fn open_with_full_header() -> BrowserTab {
+  tab = open_by_touch(address: "/?tunnel=2027-01-07")
+  tab.store(:local, "records", `{"bests":{"2027-01-07":{"score":888,"stars":3}}}`)
+  expect tab.is_visible("★★★ Best 888")
+  tab
+}
+
+test "on any screen, a voyage is all in view, and no advice or hint moves a key" {
+  set_time_limit(300s)
+  tab = open_with_full_header()
+  keys = expect_in_view_everywhere(tab, under_way)
+  expect keys.all(key => key.width >= 30.0 and key.height >= 30.0)
+  type_keys(tab, "quiet ducklings argued near narrow pillars ")
+  expect expect_in_view_everywhere(tab, under_way) == keys
+
+  // The advice quotes the whole draft, so this makes it run to several lines.
+  type_keys(tab, "?" + "m".repeat(50))
+  expect tab.count(css(".hint b")) == 3 and advice(tab).contains("m".repeat(50))
+  expect expect_in_view_everywhere(tab, under_way) == keys
+}
+
+test "on any screen, both endings are in view" {
+  set_time_limit(240s)
+  tab = open_with_full_header()
+  type_keys(tab, "quiet ducklings argued near narrow pillars before shy geese yawned amid ")
+  type_keys(tab, each("rusty gates ", "bgbgbg<".repeat(12)))
+  expect tab.count(css(".ending h2")) == 1
+  _ = expect_in_view_everywhere(tab, at_ending)
 }
