@@ -45,6 +45,8 @@ These are the choices made where SPEC.md is silent:
   that you're in only closes the list, unless the voyage is over.
 - Only an arrival saves a result. The browser keeps your best score and most stars for each tunnel,
   and the open tunnel's show by its name. A tunnel with no result shows neither.
+- On a short screen the legend gives way, and so does the logbook at an ending. A phone on its side has
+  the keys beside the tunnel. Advice that quotes a draft of over a hundred letters or so may scroll.
 - Links and saved bests name a tunnel by its id, so a published tunnel must never change.
 
 ## What's proved
@@ -105,6 +107,10 @@ These are the choices made where SPEC.md is silent:
 - What the page shows. Page tests read back the gauges and the ending, and read the canvas's pixels
   for rock, prizes, mast, keel, map, and the column where the numbers go from one digit to two. They
   also check that nothing in the header overlaps, at nine widths.
+- That the best by a tunnel's name is its own, and that picking the open tunnel keeps the voyage.
+- That the header, tunnel, advice, hint and keys are in view together, on 23 touch screens from 360x500
+  and 568x320 up, and that each key is at least 30 pixels each way and stays put. An ending's stars,
+  score and buttons are in view too. On four small phones, the eight columns ahead are read back.
 
 The scenery and the rest of the canvas's text were only looked at. Nobody has listened to the sound.
 

@@ -21,11 +21,12 @@ html, body { background: var(--night) }
 [data-shape=deep] { color: var(--deep) }
 .damaged { color: var(--hurt) }
 
-/* The frame: a header, the canvas with all the room that's left, and the helm. */
+/* The frame: a header, the canvas with all the room that's left, and the helm. A longer header,
+   hint or advice takes its room from the canvas, so that no key moves. */
 
 #game {
   display: grid;
-  grid-template: auto minmax(15rem, 1fr) auto / minmax(0, 1fr);
+  grid-template: auto minmax(8rem, 1fr) auto / minmax(0, 1fr);
   min-height: 100dvh;
   background: var(--night);
   color: var(--small);
@@ -79,6 +80,8 @@ hgroup, .tools { flex: 1 1 0 }
   padding: .7rem .5rem;
 }
 
+.helm:has(.keyboard) { align-content: end }
+
 .logbook {
   display: flex;
   flex-wrap: wrap;
@@ -96,7 +99,8 @@ hgroup, .tools { flex: 1 1 0 }
 .logbook li { margin: 0 }
 .logbook small { font: .7rem/1 var(--font-sans); color: var(--faint) }
 
-.advice { min-height: 1.6rem; margin: 0; font-size: 1.05rem; text-align: center; overflow-wrap: anywhere }
+/* It may quote a draft of any length. */
+.advice { min-height: 1.6rem; max-height: 5lh; overflow-y: auto; margin: 0; font-size: 1.05rem; text-align: center; overflow-wrap: anywhere }
 .advice.ready { color: #a9e892 }
 .advice.trouble { color: var(--hurt) }
 
@@ -107,11 +111,11 @@ hgroup, .tools { flex: 1 1 0 }
 .legend .letters { display: block; font-size: 1.6rem }
 .letters { font-family: var(--font-heading); white-space: nowrap }
 
-.keyboard { flex: 0 0 min(100%, 29rem); display: grid; gap: 4px; user-select: none }
-.keyboard > div { display: flex; justify-content: center; gap: 4px }
+.keyboard { --key-gap: 4px; flex: 0 0 min(100%, 29rem); display: grid; gap: var(--key-gap); user-select: none }
+.keyboard > div { display: flex; justify-content: center; gap: var(--key-gap) }
 
 .key {
-  flex: 0 0 calc(10% - 3.6px);
+  flex: 0 0 calc(10% - .9 * var(--key-gap));
   min-width: 0;
   height: 2.15rem;
   min-height: 0;
@@ -141,9 +145,12 @@ hgroup, .tools { flex: 1 1 0 }
   .key { height: 1.7rem; font-size: 1rem }
 }
 
-@media (max-width: 52rem) {
+@media (max-width: 52rem), (max-height: 35rem) {
   /* Only the latest words show, so that the canvas keeps its size as the logbook grows. */
   .helm:has(.keyboard) ol.logbook { flex-wrap: nowrap; justify-content: end; max-width: 100%; overflow: hidden; white-space: nowrap }
+}
+
+@media (max-width: 52rem) {
   .logbook { font-size: .9rem }
   .advice { display: grid; align-items: center; min-height: 2.6rem; font-size: .95rem; line-height: 1.3rem }
   .controls { flex-wrap: wrap; column-gap: 1rem }
@@ -185,6 +192,45 @@ hgroup, .tools { flex: 1 1 0 }
   .ending h2 { font-size: 1.5rem }
   .awards { display: flex; gap: 1rem; justify-self: center; font-size: .8rem }
   .awards li { flex-direction: column; gap: .1rem; margin: 0 }
+}
+
+/* Screens that are too short for all of that. The narrower one is, the more height it needs. */
+
+@media (max-width: 52rem) and (max-height: 42.5rem), (max-width: 60rem) and (max-height: 35rem), (max-height: 31rem) {
+  #game > header { padding-block: .15rem }
+  #game > header hgroup p { font-size: .75rem; line-height: 1.2 }
+
+  .helm { gap: .2rem; min-height: 0; padding: .3rem .4rem }
+  .logbook { min-height: 1.1rem; font-size: .85rem; line-height: 1.1rem }
+  .advice { display: grid; align-items: center; min-height: 2.2rem; font-size: .85rem; line-height: 1.1rem }
+  .legend, .helm:has(.ending) .logbook { display: none }
+  .keyboard { flex-basis: 100% }
+  .key { height: max(2rem, 6.4dvh) }
+
+  .ending { gap: .4rem; padding: 0 }
+  .ending h2 { font-size: 1.25rem }
+  .ending :is(p, figcaption, small), .awards { font-size: .75rem; line-height: 1.25 }
+  .ending button { padding-inline: .7rem; font-size: .85rem }
+  .ending blockquote { margin: 0; font-size: .95rem }
+  .tally { gap: .1rem }
+}
+
+/* The header takes one row, where there's the width for it. */
+@media (min-width: 35rem) and (max-width: 60rem) and (max-height: 35rem) {
+  h1 { font-size: min(1.05rem, 2.3vw) }
+  .gauges { order: 0; flex-basis: auto; gap: .6rem }
+  .gauges div { min-width: 0 }
+  .gauges dt { letter-spacing: 0 }
+  .tools .wide-only { display: none }
+}
+
+/* A phone on its side has the helm beside the canvas. Ten keys of 30 pixels need 21rem. */
+@media (min-width: 35rem) and (max-height: 31rem) {
+  #game { grid-template: auto 1fr / minmax(0, 1fr) max(21rem, 50%) }
+  #game > header { grid-column: 1 / -1 }
+  .helm { align-content: center }
+  .keyboard { --key-gap: 2px }
+  .key { height: clamp(1.9rem, 25dvh - 3rem, 2.9rem) }
 }
 
 /* Dialogs */

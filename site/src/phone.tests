@@ -58,7 +58,7 @@ test "a small phone shows an arrival's stars, score, buttons and best" {
 
 // Common phones either way up, and the sizes on both sides of each change of layout in style.css.
 const other_screens = [
-  (360, 500), (360, 680), (360, 681), (360, 700), (412, 780), (568, 320), (640, 320), (641, 320),
+  (360, 500), (360, 680), (360, 681), (360, 700), (412, 780), (568, 320), (640, 320), (559, 496),
   (740, 300), (844, 390), (932, 430), (640, 497), (832, 680), (832, 681), (833, 560), (833, 561),
   (961, 496), (961, 497), (1024, 768),
 ]

@@ -59,8 +59,10 @@ pub fn Picture.draw(self, pen: Pen, destination: Destination, voyage: Voyage) {
 // Sets the pen to draw in the world's units.
 fn Picture.aim_camera(self, pen: Pen) -> Camera {
   x = @motion.camera_x + @effects.shake(@seconds)
-  camera = Camera.aimed_at(x, @motion.camera_share, F64(pen.canvas.width), F64(pen.canvas.height))
-  scale = camera.scale
+  (width, height) = (F64(pen.canvas.width), F64(pen.canvas.height))
+  density = height / F64(max(pen.canvas.client_height, 1))
+  camera = Camera.aimed_at(x, @motion.camera_share, width / density, height / density)
+  scale = camera.scale * density
   pen.set_transform(scale, 0, 0, scale, -camera.left * scale, -camera.top * scale)
   camera
 }

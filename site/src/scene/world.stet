@@ -18,6 +18,9 @@ pub const coin_y = 56.0
 const least_height = 350.0
 const least_bottom = 126.0
 
+// A short canvas gives up some sky to keep its columns this wide.
+const readable_column_pixels = 26.0
+
 pub fn roof_of(column: Column) -> F64 {
   if column.has_high_roof { high_roof } else { low_roof }
 }
@@ -36,10 +39,10 @@ pub fn middle_of(at: Int) -> F64 { left_of(at) + column_width / 2.0 }
 // The part of the world that's in view. `scale` is the number of pixels to a unit.
 pub data Camera { left: F64, top: F64, width: F64, height: F64, scale: F64 }
 
-// Puts `x` this `share` of the way across the view.
+// Puts `x` this `share` of the way across a view of this many CSS pixels.
 pub fn Camera.aimed_at(x: F64, share: F64, pixels_wide: F64, pixels_high: F64) -> Camera {
   // A phone shows fewer columns than a wide screen, so that its letters can still be read.
-  columns = (pixels_wide / pixels_high * 11.0).clamp(13.0, 25.0)
+  columns = (pixels_wide / max(pixels_high / 11.0, readable_column_pixels)).clamp(13.0, 25.0)
   scale = min(pixels_wide / (columns * column_width), pixels_high / least_height)
   (width, height) = (pixels_wide / scale, pixels_high / scale)
   bottom = least_bottom + (height - least_height) * 0.2
