@@ -4,7 +4,8 @@ Type a canal boat through a tunnel where tall letters strike the roof and letter
 the rocks. There's no clock. You read the tunnel ahead, and think of words that fit it.
 
 There are twelve named tunnels, one for each day, and 99,999 uncharted ones. Each is carved around a
-hidden sentence, which you see when you get through, along with its score to beat.
+hidden sentence, which you see when you get through, along with its score to beat. Each can also be
+sailed with locks, whose gates only a tall or a deep letter opens.
 
 The page is written in Stet. Stet's pages are experimental, and this one has only been tried in
 Chromium.
@@ -32,22 +33,52 @@ doing it without a knock, and one for catching every lantern and coin.
 These are the choices made where SPEC.md is silent:
 
 - A space takes no column. A capital counts as its small letter, and the dots on i and j don't count.
-- A letter that doesn't fit is a knock. The boat is stuck until you back off, and five knocks sink it.
+- A letter that hits rock is a knock. The boat is stuck until you back off, and five knocks sink it.
 - A word that you back out of is no longer part of the voyage. Its points and prizes go, and it can
   be used again. Knocks and hints aren't given back.
 - A new hint drops the word that you're typing. Asking again in the same place does nothing.
 - The last word may stick out of the tunnel, but the letters outside score nothing.
 - An ending ignores Enter and clicks for its first 0.8 seconds, in case you're still typing.
 - A tall or deep letter scores no more than a small one, apart from its prize. So long words of small
-  letters get through any tunnel, and may beat the diggers, but they catch nothing.
+  letters get through any tunnel without locks, and may beat the diggers, but they catch nothing.
 - A tunnel needn't have both prizes. Of the uncharted ones, 143 have no lantern, and five have no coin.
 - Start over, picking another tunnel and a reload all start afresh without asking. Picking the tunnel
-  that you're in only closes the list, unless the voyage is over.
+  that you're in, with the same setting of Locks, only closes the list, unless the voyage is over.
 - Only an arrival saves a result. The browser keeps your best score and most stars for each tunnel,
   and the open tunnel's show by its name. A tunnel with no result shows neither.
 - On a short screen the legend gives way, and so does the logbook at an ending. A phone on its side has
   the keys beside the tunnel. Advice that quotes a draft of over a hundred letters or so may scroll.
-- Links and saved bests name a tunnel by its id, so a published tunnel must never change.
+- Links and saved bests name a tunnel by its id, so a published tunnel must never change, and nor
+  must its gates.
+
+## Locks
+
+With locks, a tunnel keeps its rock, prizes, sentence, scoring and stars, and gains at least one gate.
+
+- **Where gates stand.** A column is suitable if the diggers' letter there is tall or deep, and neither
+  neighbor has a prize. The first gate is in the first suitable column from the fifth on, and each
+  further one in the first that's at least seven after the last. It has the shape of the diggers' letter.
+- **Passing one.** Any letter of the gate's shape opens it, and backing out shuts it again. A letter
+  that hits rock there is a knock. Any other is a bump: the boat is stuck until you back off, but it
+  costs no hull and no star.
+- **Reading them.** Dimmed keys, hints, the count of words and the description for screen readers take
+  gates into account. The advice names the next gate, after the next prize if that's nearer.
+- **Choosing them.** The Locks switch in Tunnels starts as the voyage is. It sets the bests and gates
+  that the list shows, and what a pick opens. The address is like `?tunnel=duckling&locks=on`. Any other
+  value means no locks, and `locks` is ignored unless a real tunnel is named.
+- **Going on.** Share, a reload, starting over and Next tunnel keep the setting, except that The Long
+  Dark without locks leads to Duckling Cut with them. A visit that names no tunnel opens the first
+  unfinished named one without locks, or else the first unfinished with them, or else Duckling Cut
+  without.
+- **Bests.** A tunnel has one best score and stars with locks, and another without. Links and bests from
+  before there were locks are those without.
+
+These are the choices made about locks:
+
+- The advice names a gate where it would name a prize. So it doesn't while it says to press Space or
+  Backspace, except after a bump. A prize in the gate's own column isn't named.
+- The list marks the open tunnel only while the switch is set as the voyage is.
+- The sign at the tunnel's mouth has the name alone, without "with locks".
 
 ## What's proved
 
