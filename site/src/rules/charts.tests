@@ -5,7 +5,7 @@ import sha256 { sha256 }
 import time { Date }
 import ./canal { Stop }
 import ./destination { Destination, uncharted_count }
-import ./helpers { bed_sketch, roof_sketch }
+import ./helpers { bed_sketch, gate_list, roof_sketch }
 
 const published: Str = embed "charts.txt"
 
@@ -43,6 +43,24 @@ test "the tunnels off the canal are as they were published" {
   set_time_limit(120s)
   expect fingerprint(days_of_four_years()) == "64a5fee5adfc3e9d"
   expect fingerprint(all_uncharted()) == "faa27e3998f27002"
+}
+
+fn gates_of(destination: Destination) -> Text { gate_list(destination.tunnel().with_locks()) }
+
+test "gates stand where the owner said" {
+  expect gates_of(:canal(:duckling)) == "6 tall, 16 deep, 25 tall, 34 tall"
+  expect gates_of(:canal(:dark))
+    == "5 deep, 12 deep, 20 tall, 30 tall, 40 deep, 47 tall, 56 deep, 64 tall"
+  expect gates_of(:uncharted(1)) == "9 tall, 18 tall, 26 deep, 36 tall, 43 deep, 53 tall, 65 deep"
+  expect gates_of(:canal(:heron)).ends_with(", 47 deep")
+}
+
+test "every tunnel has a gate, and its gates are as they were published" {
+  set_time_limit(120s)
+  all = Stop.all.map(stop => Destination.canal(stop)) + days_of_four_years() + all_uncharted()
+  gates = all.map(gates_of)
+  expect not gates.has("")
+  expect codec.hex(sha256(gates.join("\n"))[..8]) == "37d4e47c62084ddf"
 }
 
 test "no two tunnels have the same words, or the same rock" {

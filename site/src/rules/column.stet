@@ -6,7 +6,19 @@ pub table Prize | caught_by: Shape | points: Int {
   coin          | :deep            | 25
 }
 
-pub data Column { has_high_roof: Bool = false, has_deep_bed: Bool = false, prize: Prize? = none }
+pub table Gate | opened_by: Shape {
+  tall         | :tall
+  deep         | :deep
+}
+
+pub fn gate_for(shape: Shape) -> Gate? { Gate.all.first_where(gate => gate.opened_by == shape) }
+
+pub data Column {
+  has_high_roof: Bool = false,
+  has_deep_bed: Bool = false,
+  prize: Prize? = none,
+  gate: Gate? = none,
+}
 
 pub const open_water = Column { has_high_roof: true, has_deep_bed: true }
 
@@ -27,6 +39,17 @@ pub fn Column.fits(self, shape: Shape) -> Bool {
   }
 
   shape.height <= @height() and shape.depth <= @depth()
+}
+
+// Whether a letter of this shape moves the boat into the column.
+pub fn Column.admits(self, shape: Shape) -> Bool {
+  claim result == match @gate {
+    none => @fits(shape)
+    some(:tall) => shape == :tall and @has_high_roof
+    some(:deep) => shape == :deep and @has_deep_bed
+  }
+
+  @fits(shape) and (@gate is none or @gate?.opened_by == shape)
 }
 
 pub fn Column.prize_for(self, shape: Shape) -> Prize? {

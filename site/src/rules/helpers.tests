@@ -26,6 +26,16 @@ fn mark(has_room: Bool, has_prize: Bool, prize: Str) -> Text {
   if has_prize { prize } else if has_room { "." } else { "#" }
 }
 
+// Counts columns from 1, as in "6 tall, 16 deep".
+pub fn gate_list(tunnel: Tunnel) -> Text {
+  var gates = List<Text>()
+  for at, column in tunnel.columns {
+    if column.gate is some(gate) { gates.push("{at + 1} {gate.name}") }
+  }
+
+  gates.join(", ")
+}
+
 // Sails a short tunnel by these keys.
 pub fn sail(keys: Str) -> Voyage {
   var voyage = Voyage(carve_sketch("a low bridge", ".L#..##L##", "##.#####C#"))

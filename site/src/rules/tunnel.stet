@@ -1,21 +1,27 @@
-import ./column { Column, open_water }
+import ./column { Column, gate_for, open_water }
 import ./letters { Shape, shape_of }
 import ./phrase { Phrase }
 
+// Columns are counted from 0 here, so this is the fifth.
+const first_gate_column = 4
+const gate_spacing = 7
+
 // `route` has the words that the tunnel was carved around. They fill it from end to end, pass
-// through without a collision, and catch every prize.
+// through without a collision, open every gate, and catch every prize.
 pub type Tunnel { pub readonly columns: List<Column>, pub readonly route: Phrase }
   claim @columns.size == @route.spelling().size
   claim every at, letter in @route.spelling() {
     @columns[at].fits(shape_of(letter))
       and @columns[at].prize_for(shape_of(letter)) == @columns[at].prize
   }
+  claim every at, letter in @route.spelling() { @columns[at].admits(shape_of(letter)) }
 
 // Starts from any `rough` columns, cuts away the rock that's in the route's way, and drops the
 // prizes that the route would miss.
 pub fn Tunnel.carve(route: Phrase, rough: [Column]) -> Tunnel {
   require rough.size == route.letters().size
   claim result.route == route
+  claim every column in result.columns { column.gate is none }
 
   // No other rock is cut, and no other prize is dropped.
   claim every at, letter in route.spelling() {
@@ -38,6 +44,36 @@ pub fn Tunnel.carve(route: Phrase, rough: [Column]) -> Tunnel {
   Tunnel { columns, route }
 }
 
+// The same tunnel, with gates in it.
+pub fn Tunnel.with_locks(self) -> Tunnel {
+  claim result.route == @route
+  claim every at, column in result.columns {
+    column == Column { ..@columns[at], gate: column.gate }
+  }
+
+  // A gate stands in each suitable column from the fifth on, unless one of the six before has one.
+  claim every at, column in result.columns {
+    is_clear = every earlier in max(at - 6, 0)..at { result.columns[earlier].gate is none }
+    (column.gate is not none) == (at + 1 >= 5 and @suits_gate(at) and is_clear)
+  }
+
+  var columns = List<Column>(), next_free = first_gate_column
+  for at, letter in @route.letters() {
+    is_beside_prize = @column(at - 1).prize is not none or @column(at + 1).prize is not none
+    gate = if at < next_free or is_beside_prize { none } else { gate_for(shape_of(letter)) }
+    if gate is not none { next_free = at + gate_spacing }
+    columns.push(Column { ..@columns[at], gate })
+  }
+
+  Tunnel { columns, route: @route }
+}
+
+spec fn Tunnel.suits_gate(self, at: Int) -> Bool {
+  shape_of(@route.spelling()[at]) != :small
+    and @columns.get(at - 1)?.prize is none
+    and @columns.get(at + 1)?.prize is none
+}
+
 pub fn Tunnel.length(self) -> Size { @columns.size }
 
 // There's open water beyond both ends, so the last word may stick out of the tunnel.
@@ -45,7 +81,7 @@ pub fn Tunnel.column(self, at: Int) -> Column {
   claim if 0 <= at < @columns.size {
     result == @columns[at]
   } else {
-    result.prize is none and every shape: Shape { result.fits(shape) }
+    result.prize is none and result.gate is none and every shape: Shape { result.fits(shape) }
   }
 
   @columns.get(at) else open_water
