@@ -36,9 +36,14 @@ pub fn gate_list(tunnel: Tunnel) -> Text {
   gates.join(", ")
 }
 
-// Sails a short tunnel by these keys.
-pub fn sail(keys: Str) -> Voyage {
-  var voyage = Voyage(carve_sketch("a low bridge", ".L#..##L##", "##.#####C#"))
+// Sails a short tunnel by these keys. With locks, it has a tall gate at the b of "bridge".
+pub fn sail(keys: Str, has_locks: Bool = false) -> Voyage {
+  tunnel = carve_sketch("a low bridge", ".L#..##L##", "##.#####C#")
+  sail_through(if has_locks { tunnel.with_locks() } else { tunnel }, keys)
+}
+
+pub fn sail_through(tunnel: Tunnel, keys: Str) -> Voyage {
+  var voyage = Voyage(tunnel)
   for key in keys.bytes { press(edit voyage, key) }
   voyage
 }

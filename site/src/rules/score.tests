@@ -22,6 +22,11 @@ test "backing up gives back what was earned" {
   expect score_of(sail("the <<<<the ")).total() == 6 + 15
 }
 
+test "a gate scores nothing, and a bump costs no star" {
+  voyage = sail("a low e<bridge ", has_locks: true)
+  expect score_of(voyage) == score_of(sail("a low bridge ")) and stars_of(voyage) == Star.all
+}
+
 test "each star is earned separately, and only on arrival" {
   expect stars_of(sail("a low bridge")).is_empty()
   expect stars_of(sail("a low bridge ")) == Star.all

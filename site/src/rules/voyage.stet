@@ -1,4 +1,5 @@
 // One trip through one tunnel.
+import ./column { Gate }
 import ./dictionary
 import ./letters { Letter, shape_of }
 import ./phrase { Phrase }
@@ -14,8 +15,8 @@ pub type Voyage {
   pub readonly log: Phrase = Phrase(),
   // The word that's being typed.
   pub readonly draft: Text = "",
-  // A letter that hit the rock. Nothing moves until it's backed out, so that a fast typist pays
-  // once for a mistake, and not again for each letter after it.
+  // A letter that hit the rock or bumped a gate. Nothing moves until it's backed out, so that a
+  // fast typist pays once for a mistake, and not again for each letter after it.
   pub readonly jammed: Letter? = none,
   pub readonly knocks: Int = 0,
 }
@@ -23,13 +24,19 @@ pub type Voyage {
   claim every at, letter in @log.spelling() + @draft.bytes {
     at >= @tunnel.length() or @tunnel.columns[at].fits(shape_of(letter))
   }
+  // Each gate that the boat has reached has a letter of its shape.
+  claim every at, letter in @log.spelling() + @draft.bytes {
+    if @tunnel.columns.get(at)?.gate is some(gate) { shape_of(letter) == gate.opened_by }
+  }
   // Each letter is one byte, so taking a byte off the draft goes back just one column.
   claim every letter in @log.spelling() + @draft.bytes { 'a' <= letter <= 'z' }
   claim 0 <= @knocks <= knocks_to_sink
-  // Only rock can jam or sink the boat.
+  // Only rock or a gate can jam the boat, and only rock can sink it.
   claim if @jammed is some(letter) {
     at = @log.spelling().size + @draft.size
-    at < @tunnel.length() and not @tunnel.columns[at].fits(shape_of(letter))
+    at < @tunnel.length()
+      and not @tunnel.columns[at].admits(shape_of(letter))
+      and (@knocks < knocks_to_sink or not @tunnel.columns[at].fits(shape_of(letter)))
   } else {
     @knocks < knocks_to_sink
   }
@@ -90,23 +97,40 @@ pub fn Voyage.is_over(self) -> Bool {
   @stage() is :arrived | :sunk
 }
 
+// The gate that the boat is stuck at, if the letter that jammed it cleared the rock.
+pub fn Voyage.bumped_gate(self) -> Gate? {
+  column = @tunnel.column(@position())
+  if column.fits(shape_of(try @jammed)) { column.gate } else { none }
+}
+
 pub fn Voyage.type_letter(edit self, letter: Letter) {
-  spec fits = (old @tunnel).column(old @position()).fits(shape_of(letter))
+  spec ahead = (old @tunnel).column(old @position())
+  spec fits = ahead.fits(shape_of(letter))
+  spec opens = if ahead.gate is some(gate) { gate.opened_by == shape_of(letter) } else { true }
   claim @tunnel == old @tunnel and @log == old @log
   claim if old @stage() != :under_way {
     identical(self, old self)
-  } else if fits {
+  } else if fits and opens {
     @wake() == old @wake() + [letter] and @knocks == old @knocks and @jammed is none
+  } else if fits {
+    identical(self, Voyage { ..old self, jammed: letter }) and @bumped_gate() == ahead.gate
   } else {
-    @wake() == old @wake() and @knocks == old @knocks + 1 and @jammed == letter
+    @wake() == old @wake()
+      and @knocks == old @knocks + 1
+      and @jammed == letter
+      and @bumped_gate() is none
   }
 
+  // Only rock costs hull.
+  claim @knocks == old @knocks or not fits
+
   if @stage() != :under_way { return }
-  if @tunnel.column(@position()).fits(shape_of(letter)) {
+  (column, shape) = (@tunnel.column(@position()), shape_of(letter))
+  if column.admits(shape) {
     @draft.push(letter)
   } else {
     @jammed = letter
-    @knocks += 1
+    if not column.fits(shape) { @knocks += 1 }
   }
 }
 

@@ -1,4 +1,4 @@
-import ./helpers { press, sail }
+import ./helpers { carve_sketch, press, sail, sail_through }
 import ./phrase { Refusal }
 
 test "each letter moves the boat one column, and a space moves it none" {
@@ -55,6 +55,32 @@ test "nothing changes a voyage that's over" {
   expect voyage == sail(keys)
 }
 
+test "at a gate, its own shape passes, rock is a knock, and any other letter is a bump" {
+  (route, gate) = each(("a low bar", Gate.tall), ("a low par", Gate.deep))
+  rock = each(".......", "#######")
+  tunnel = carve_sketch(route, rock, rock).with_locks()
+  for letter in "abcdefghijklmnopqrstuvwxyz".bytes {
+    voyage = sail_through(tunnel, "a low {Char(letter)}")
+    outcome = (voyage.position(), voyage.stage(), voyage.knocks, voyage.bumped_gate())
+    if shape_of(letter) == gate.opened_by {
+      expect outcome == (5, Stage.under_way, 0, none)
+    } else if shape_of(letter) == :small or rock == "......." {
+      expect outcome == (4, Stage.jammed, 0, some(gate))
+    } else {
+      expect outcome == (4, Stage.jammed, 1, none)
+    }
+  }
+}
+
+test "a bump can't sink a boat that has one knock left" {
+  voyage = sail("g<g<g<g<a low " + "e<".repeat(6) + "e", has_locks: true)
+  expect voyage.stage() == :jammed and voyage.knocks == 4
+}
+
+test "backing out of a gate shuts it again" {
+  expect sail("a low b<e", has_locks: true).bumped_gate() == Gate.tall
+}
+
 // Whole words are among the moves, since random letters would seldom spell one.
 table Move | keys: Str {
   a        | "a "
@@ -72,7 +98,7 @@ table Move | keys: Str {
 }
 
 // README.md's rules, played out on one line of text.
-type Model { line: Text = "", is_jammed: Bool = false, knocks: Int = 0 }
+type Model { has_locks: Bool, line: Text = "", is_jammed: Bool = false, knocks: Int = 0 }
 
 fn Model.letters(self) -> Text { @line.replace(" ", "") }
 
@@ -86,7 +112,7 @@ fn Model.stage(self) -> Stage {
 fn Model.press(edit self, key: u8) {
   if @stage() is :arrived | :sunk { return }
   match key {
-    '!' => self = Model { line: @finished(), knocks: @knocks }
+    '!' => self = Model { ..self, line: @finished(), is_jammed: false }
     '<' if @is_jammed => @is_jammed = false
     '<' => @line.truncate(max(@line.size - 1, 0))
     _ if @is_jammed => {}
@@ -96,15 +122,18 @@ fn Model.press(edit self, key: u8) {
     }
     else => {
       at = @letters().size
-      @is_jammed = ("bdfhklt".has(key) and "..#..##.##".bytes.get(at) == '#')
+      is_knock = ("bdfhklt".has(key) and "..#..##.##".bytes.get(at) == '#')
         or ("gjpqy".has(key) and "##.#####.#".bytes.get(at) == '#')
-      if @is_jammed { @knocks += 1 } else { @line.push(key) }
+      @is_jammed = is_knock or (@has_locks and at == 4 and not "bdfhklt".has(key))
+      if is_knock { @knocks += 1 }
+      if not @is_jammed { @line.push(key) }
     }
   }
 }
 
 test "a voyage agrees with a line of text" (moves: List<Move>) {
-  var model = Model {}, voyage = sail("")
+  has_locks = each(false, true)
+  var model = Model { has_locks }, voyage = sail("", has_locks: has_locks)
   for key in moves.map(move => move.keys).join("").bytes {
     model.press(key)
     press(edit voyage, key)
