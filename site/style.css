@@ -102,6 +102,7 @@ hgroup, .tools { flex: 1 1 0 }
 /* It may quote a draft of any length. */
 .advice { min-height: 1.6rem; max-height: 5lh; overflow-y: auto; margin: 0; font-size: 1.05rem; text-align: center; overflow-wrap: anywhere }
 .advice.ready { color: #a9e892 }
+.advice.gentle { color: #a5d3f0 }
 .advice.trouble { color: var(--hurt) }
 
 .controls { display: flex; justify-content: center; align-items: center; gap: .4rem 2.5rem; width: 100% }
@@ -138,6 +139,7 @@ hgroup, .tools { flex: 1 1 0 }
 
 /* The key that the advice asks for lights up. */
 .helm:has(.advice.ready) .key.space { background: #33623a }
+.helm:has(.advice.gentle) .key[aria-label=Backspace] { background: #2f5596 }
 .helm:has(.advice.trouble) .key[aria-label=Backspace] { background: #8c3229 }
 
 @media (max-height: 44rem) and (pointer: fine) {

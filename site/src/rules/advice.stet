@@ -5,11 +5,16 @@ import ./lookout { fitting_words }
 import ./phrase { Refusal }
 import ./voyage { Voyage }
 
-pub type Tone = calm | ready | trouble
+pub type Tone = calm | ready | gentle | trouble
 pub data Advice { tone: Tone, text: Text }
 
 // `refusal` is why the draft has just been turned down, if it has.
 pub fn advise(voyage: Voyage, refusal: Refusal?) -> Advice {
+  if voyage.bumped_gate() is some(gate) {
+    text = "Bump! The gate needs a {gate.opened_by.name} letter. Press Backspace."
+    return Advice { tone: :gentle, text }
+  }
+
   if mishap(voyage, refusal) is some(text) { return Advice { tone: :trouble, text } }
 
   draft = voyage.draft
@@ -22,7 +27,7 @@ pub fn advise(voyage: Voyage, refusal: Refusal?) -> Advice {
 
   count = if fitting.size == 1 { "1 word fits" } else { "{fitting.size.with_commas()} words fit" }
   opening = if voyage.position() == 0 { "Type a word to set off." } else { "{count}." }
-  Advice { tone: :calm, text: "{opening} {next_landmark(voyage)}" }
+  Advice { tone: :calm, text: "{opening} {next_landmarks(voyage)}" }
 }
 
 fn mishap(voyage: Voyage, refusal: Refusal?) -> Text? {
@@ -48,13 +53,22 @@ fn dead_end(voyage: Voyage) -> Text {
   }
 }
 
-fn next_landmark(voyage: Voyage) -> Text {
+// Names the next gate, and the next prize unless that gate is as near.
+fn next_landmarks(voyage: Voyage) -> Text {
+  var aims = List<Text>()
   for at in voyage.position()..voyage.tunnel.length() {
-    prize = voyage.tunnel.column(at).prize else continue
-    return "Make letter {voyage.letter_number(at)} {prize.caught_by.name} for a {prize.name}."
+    column = voyage.tunnel.column(at)
+    if column.gate is some(gate) {
+      aims.push("letter {voyage.letter_number(at)} {gate.opened_by.name} for the gate")
+      break
+    }
+
+    if aims.is_empty() and column.prize is some(prize) {
+      aims.push("letter {voyage.letter_number(at)} {prize.caught_by.name} for a {prize.name}")
+    }
   }
 
-  "Daylight ahead!"
+  if aims.is_empty() { "Daylight ahead!" } else { "Make {aims.join(", and ")}." }
 }
 
 // Says what the canvas shows of the next few columns, for someone who can't see it.
@@ -64,8 +78,11 @@ pub fn describe_ahead(voyage: Voyage) -> Text {
     column = voyage.tunnel.column(at)
     roof = if column.has_high_roof { "high" } else { "low" }
     bed = if column.has_deep_bed { "deep" } else { "shallow" }
-    prize = column.prize.map(it => " with a {it.name}") else ""
-    "{voyage.letter_number(at)} {roof} and {bed}{prize}"
+    var things = List<Text>()
+    if column.gate is some(gate) { things.push("a {gate.name} gate") }
+    if column.prize is some(prize) { things.push("a {prize.name}") }
+    contents = if things.is_empty() { "" } else { " with {things.join(" and ")}" }
+    "{voyage.letter_number(at)} {roof} and {bed}{contents}"
   })
 
   "The tunnel ahead: {columns.join(", ")}"

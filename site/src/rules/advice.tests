@@ -1,4 +1,5 @@
-import ./helpers { sail }
+import ./destination { Destination }
+import ./helpers { carve_sketch, sail, sail_through }
 
 fn advice_after(keys: Str) -> Text { advise(sail(keys), none).text }
 
@@ -18,4 +19,53 @@ test "a dead end is pointed out before the boat hits anything" {
 
   // The only word that starts this way is "zucchini", whose h would strike the roof.
   expect advice_after("a zuc") == "No new word fits from here. Press Backspace."
+}
+
+// Its gates are at 6, 16, 25 and 34, and its prizes at 4, 11, 16, 25, 31 and 38.
+fn duckling_with_locks(keys: Str) -> Voyage {
+  sail_through(Destination.canal(:duckling).tunnel().with_locks(), keys)
+}
+
+fn advice_with_locks(keys: Str) -> Text { advise(duckling_with_locks(keys), none).text }
+
+test "the next gate is named, after the next prize if that's nearer" {
+  expect advice_with_locks("")
+    == "Type a word to set off. Make letter 4 tall for a lantern, and letter 6 tall for the gate."
+  expect advice_with_locks("a ")
+    == "4,413 words fit. Make letter 3 tall for a lantern, and letter 5 tall for the gate."
+  expect advice_with_locks("a little ")
+    .ends_with(" fit. Make letter 4 deep for a coin, and letter 9 deep for the gate.")
+  expect advice_with_locks("a litt").ends_with(" fit. Make letter 5 tall for the gate.")
+}
+
+test "a prize in the gate's own column isn't named" {
+  expect advice_with_locks("a little grey duck ")
+    == "2,101 words fit. Make letter 1 deep for the gate."
+}
+
+test "of two prizes before a gate, only the nearer is named" {
+  voyage = Voyage(carve_sketch("at it nap", "#L#L###", "#######").with_locks())
+  expect next_landmarks(voyage)
+    == "Make letter 2 tall for a lantern, and letter 7 deep for the gate."
+}
+
+test "past the last gate, the advice is as it is without locks" {
+  keys = "a little grey duck paddles under the low " + each("bri", "bridg")
+  plain = sail_through(Destination.canal(:duckling).tunnel(), keys)
+  expect advise(duckling_with_locks(keys), none) == advise(plain, none)
+}
+
+test "a bump says what the gate needs, and rock at a gate is a knock as ever" {
+  expect advice_with_locks("annive") == "Bump! The gate needs a tall letter. Press Backspace."
+  expect advice_with_locks("a little grey duck t")
+    == "Bump! The gate needs a deep letter. Press Backspace."
+  expect advice_with_locks("annivg") == "Crunch! The g scraped the rocks. Press Backspace."
+}
+
+test "the description has each gate, and any prize in its column" {
+  expect describe_ahead(duckling_with_locks("a "))
+    .contains(", 5 high and shallow with a tall gate, 6 low and shallow, ")
+  expect describe_ahead(duckling_with_locks("a little grey duck ")).starts_with(
+    "The tunnel ahead: 1 high and deep with a deep gate and a coin, 2 high and shallow,"
+  )
 }

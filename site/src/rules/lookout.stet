@@ -5,17 +5,18 @@ import ./letters { shape_of }
 import ./tunnel { Tunnel }
 import ./voyage { Voyage }
 
-// Whether the word is listed and new, and clears the rock when it follows the finished words.
+// Whether the word is listed and new, and clears the rock and opens the gates when it follows the
+// finished words.
 spec fn is_playable(voyage: Voyage, word: Str) -> Bool {
   start = voyage.log.spelling().size
-  clears_rock = every i, letter in word.bytes {
-    if voyage.tunnel.columns.get(start + i) is some(column) { column.fits(shape_of(letter)) }
+  passes = every i, letter in word.bytes {
+    if voyage.tunnel.columns.get(start + i) is some(column) { column.admits(shape_of(letter)) }
   }
 
-  dictionary.has(word) and not voyage.log.words.has(word) and clears_rock
+  dictionary.has(word) and not voyage.log.words.has(word) and passes
 }
 
-// Every word that the draft could still become without a knock or a refusal.
+// Every word that the draft could still become without a knock, a bump or a refusal.
 pub fn fitting_words(voyage: Voyage) -> List<Text> {
   claim every word in result { dictionary.has(word) and not voyage.log.words.has(word) }
   claim every word in result { clears(voyage.tunnel, word, voyage.word_start()) }
@@ -30,10 +31,11 @@ pub fn fitting_words(voyage: Voyage) -> List<Text> {
 }
 
 fn clears(tunnel: Tunnel, word: Str, start: Size) -> Bool {
-  claim result == every i, letter in word.bytes { tunnel.column(start + i).fits(shape_of(letter)) }
+  claim result
+    == every i, letter in word.bytes { tunnel.column(start + i).admits(shape_of(letter)) }
 
   for i, letter in word.bytes {
-    if not tunnel.column(start + i).fits(shape_of(letter)) { return false }
+    if not tunnel.column(start + i).admits(shape_of(letter)) { return false }
   }
 
   true
