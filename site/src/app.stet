@@ -32,7 +32,7 @@ view Page() {
     <header>
       <hgroup>
         <h1>"Low Bridge, Small Letters"</h1>
-        <p>{game.destination.title()}</p>
+        <p>{game.course.title()}</p>
         if game.best.stars > 0 { <p><StarsAndScore best={game.best}/></p> }
       </hgroup>
       <Gauges/>

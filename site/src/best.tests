@@ -1,10 +1,8 @@
 // The best that's shown by the open tunnel's name.
-import test_tabs { BrowserTab, css, wait }
-import ./player { diggers_words, open_game, type_keys }
+import test_tabs { css, wait }
+import ./player { caption, diggers_words, open_game, type_keys }
 
 with test_tabs
-
-fn caption(tab: BrowserTab) -> Text { tab.texts(css("hgroup p")).join(" ") }
 
 test "an uncharted tunnel shows its own best, which outlasts a reload and a worse voyage" {
   set_time_limit(240s)

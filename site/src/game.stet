@@ -1,7 +1,8 @@
 // The voyage in progress, and what each key does to it.
 import router
 import ./rules/advice { advise }
-import ./rules/destination { Destination, uncharted_count }
+import ./rules/course { Course }
+import ./rules/destination { uncharted_count }
 import ./rules/letters { Letter }
 import ./rules/phrase { Refusal }
 import ./rules/records { finish_of }
@@ -9,11 +10,11 @@ import ./rules/score { score_of }
 import ./rules/voyage { Voyage }
 import ./saved
 
-pub var destination = first_destination()
-pub var voyage = Voyage(@destination.tunnel())
+pub var course = first_course()
+pub var voyage = Voyage(@course.tunnel())
 
-// A best is saved under the destination's id, so that has to name the tunnel that's being sailed.
-tested claim @voyage.tunnel == @destination.tunnel()
+// A best is saved under the course's id, so that has to name the tunnel that's being sailed.
+tested claim @voyage.tunnel == @course.tunnel()
 
 // Counts the voyages that have been started, so that each gets a fresh scene.
 pub var launches = 0
@@ -22,7 +23,7 @@ pub var launches = 0
 var refusal: Refusal? = none
 
 pub live score = score_of(@voyage)
-pub live best = saved.records.best(@destination.id())
+pub live best = saved.records.best(@course.id())
 pub live advice = advise(@voyage, @refusal)
 
 // An ending takes no Enter or click at first, since a fast typist may still be typing.
@@ -36,35 +37,38 @@ task pause_at_ending {
   @can_leave_ending = @voyage.is_over()
 }
 
-fn first_destination() -> Destination {
-  Destination.from_id(router.query("tunnel") else "")
-    else :canal(saved.records.first_unfinished() else :duckling)
+fn first_course() -> Course {
+  Course.from_address(router.query("tunnel"), router.query("locks"))
+    else saved.records.first_unfinished()
+    else Course { destination: :canal(:duckling) }
 }
 
-fn sail_to(next: Destination) {
-  @destination = next
+fn sail_to(next: Course) {
+  @course = next
   @voyage = Voyage(next.tunnel())
   @refusal = none
   @launches += 1
-  router.replace("?tunnel={next.id()}")
+  router.replace(next.address())
   take_focus()
 }
 
-pub fn pick(next: Destination) {
-  if next == @destination and not @voyage.is_over() { take_focus() } else { sail_to(next) }
+pub fn pick(next: Course) {
+  if next == @course and not @voyage.is_over() { take_focus() } else { sail_to(next) }
 }
 
-pub fn sail_uncharted() { sail_to(:uncharted(1 + Random.below(uncharted_count))) }
+pub fn sail_uncharted(has_locks: Bool) {
+  sail_to(Course { destination: :uncharted(1 + Random.below(uncharted_count)), has_locks })
+}
 
-pub fn start_over() { sail_to(copy @destination) }
+pub fn start_over() { sail_to(copy @course) }
 
 pub fn go_on() {
   if @voyage.stage() == :sunk {
     start_over()
-  } else if @destination is :canal(stop) and stop.next() is some(next) {
-    sail_to(:canal(next))
+  } else if @course.next() is some(next) {
+    sail_to(next)
   } else {
-    sail_uncharted()
+    sail_uncharted(@course.has_locks)
   }
 }
 
@@ -79,7 +83,7 @@ pub fn type_letter(letter: Letter) {
 pub fn finish_word() {
   if @voyage.is_over() { return }
   @voyage.finish_word() catch reason { @refusal = reason }
-  if finish_of(@destination, @voyage) is some(finish) { saved.note(finish) }
+  if finish_of(@course, @voyage) is some(finish) { saved.note(finish) }
 }
 
 pub fn back_up() {

@@ -8,6 +8,8 @@ pub const own_words = "sailors swap swamp canoe is slow or never moves "
 // These stop four columns short of the end, with a better score than `own_words`.
 pub const unfinished_words = "anniversaries accessories commissions "
 
+pub const with_locks = "/?tunnel=duckling&locks=on"
+
 // Few frames are drawn, which keeps the tests quick.
 pub fn open_game(address: Str = "/") -> BrowserTab {
   tab = open_tab(address)
@@ -39,6 +41,9 @@ pub fn type_keys(tab: BrowserTab, keys: Str) {
 
 // Lengths, lanterns, coins, hull and score.
 pub fn gauges(tab: BrowserTab) -> Text { tab.texts(css(".gauges dd")).join(" ") }
+
+// The tunnel's name, and its best if it has one.
+pub fn caption(tab: BrowserTab) -> Text { tab.texts(css("hgroup p")).join(" ") }
 
 pub fn logbook(tab: BrowserTab) -> List<Text> { tab.texts(css(".logbook li")) }
 

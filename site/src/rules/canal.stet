@@ -34,5 +34,3 @@ pub table inscription(stop: Stop) -> Str {
 }
 
 pub fn Stop.number(self) -> Int { Int(self) + 1 }
-
-pub fn Stop.next(self) -> Stop? { Stop.all.get(Int(self) + 1) }

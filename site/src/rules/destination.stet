@@ -16,7 +16,7 @@ const usual_spare_room = 0.35
 pub type ChartNumber = Int where 1 <= it <= uncharted_count
 pub type Destination = canal(Stop) | daily(Date) | uncharted(ChartNumber)
 
-// The name that a destination has in the page's address and in saved records.
+// The name that a destination has in the page's address, and in the ids of its courses.
 pub fn Destination.id(self) -> Text {
   match self {
     :canal(stop) => stop.name

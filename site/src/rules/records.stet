@@ -1,7 +1,6 @@
-// The best that the player has done in each tunnel.
+// The best that the player has done in each tunnel, with locks and without.
 import json { Json }
-import ./canal { Stop }
-import ./destination { Destination }
+import ./course { Course, along_the_canal }
 import ./score { record_of }
 import ./voyage { Voyage }
 
@@ -12,21 +11,21 @@ pub fn star_row(stars: StarCount) -> Text { "★".repeat(stars) + "☆".repeat(3
 pub data Best { score: Int = 0, stars: StarCount = 0 }
 pub Best is Json
 
-// One arrival, in the destination that has this id. Its fields are private, so other files can only
+// One arrival, on the course that has this id. Its fields are private, so other files can only
 // make one from a voyage that has arrived, and have nothing else to save.
 pub type Finish { id: Text, earned: Best }
 pub Finish is Json
 
-pub fn finish_of(destination: Destination, voyage: Voyage) -> Finish? {
+pub fn finish_of(course: Course, voyage: Voyage) -> Finish? {
   claim (result is not none) == (voyage.stage() == :arrived)
   claim if result is some(finish) {
-    finish.id == destination.id() and record_of(voyage) == finish.earned
+    finish.id == course.id() and record_of(voyage) == finish.earned
   }
 
-  Finish { id: destination.id(), earned: try record_of(voyage) }
+  Finish { id: course.id(), earned: try record_of(voyage) }
 }
 
-// The keys are the ids of destinations. Other files can only add to these by a Finish.
+// The keys are the ids of courses. Other files can only add to these by a Finish.
 pub type Records { bests: Map<Text, Best> = Map() }
 pub Records is Json
 
@@ -74,6 +73,6 @@ pub fn Records.note_all(edit self, finishes: [Finish]) {
 
 spec fn Best.covers(self, other: Best) -> Bool { @score >= other.score and @stars >= other.stars }
 
-pub fn Records.first_unfinished(self) -> Stop? {
-  Stop.all.first_where(stop => @best(stop.name).stars == 0)
+pub fn Records.first_unfinished(self) -> Course? {
+  along_the_canal.first_where(course => @best(course.id()).stars == 0)
 }

@@ -1,3 +1,5 @@
+import ./canal { Stop }
+
 test "the best score and the most stars are kept separately" {
   var records = Records {}
   records.note("salt", Best { score: 300, stars: 1 })
@@ -5,11 +7,14 @@ test "the best score and the most stars are kept separately" {
   expect records.best("salt") == Best { score: 300, stars: 3 }
 }
 
-test "the first unfinished tunnel is found, until there's none" {
+test "the first unfinished tunnel is found, without locks and then with them, until there's none" {
   var records = Records {}
-  for stop in Stop.all {
-    expect records.first_unfinished() == stop
-    records.note(stop.name, Best { score: 1, stars: 1 })
+  for has_locks in [false, true] {
+    for stop in Stop.all {
+      course = Course { destination: :canal(stop), has_locks }
+      expect records.first_unfinished() == course
+      records.note(course.id(), Best { score: 1, stars: 1 })
+    }
   }
 
   expect records.first_unfinished() is none

@@ -47,7 +47,7 @@ view LetterKeys(letters: Str) {
     shape = shape_of(letter)
     <Key
       data-shape={shape.name}
-      class.blocked={not next_column.fits(shape)}
+      class.blocked={not next_column.admits(shape)}
       on.press={game.type_letter(letter)}
     >
       "{Char(letter)}"

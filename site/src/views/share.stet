@@ -21,6 +21,6 @@ action share() {
 
 fn challenge() -> Text {
   stars = star_row(stars_of(game.voyage).size)
-  link = "{window.location.origin}{window.location.pathname}?tunnel={game.destination.id()}"
-  "Low Bridge, Small Letters\n{game.destination.title()}: {game.score.total()} {stars}\n{link}"
+  link = "{window.location.origin}{window.location.pathname}{game.course.address()}"
+  "Low Bridge, Small Letters\n{game.course.title()}: {game.score.total()} {stars}\n{link}"
 }

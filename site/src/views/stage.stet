@@ -29,7 +29,7 @@ fn animate(canvas: HTMLCanvasElement) {
     }
 
     fit_to_screen(canvas)
-    picture.draw(pen, game.destination, game.voyage)
+    picture.draw(pen, game.course.destination, game.voyage)
     seen = game.voyage
     last_frame = now
   }

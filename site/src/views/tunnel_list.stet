@@ -3,6 +3,7 @@ import icons { Icon }
 import locale
 import ../game
 import ../rules/canal { Stop }
+import ../rules/course { Course }
 import ../rules/destination { Destination }
 import ../rules/records { star_row }
 import ../saved
@@ -32,7 +33,7 @@ pub view TunnelList(on.close) {
         class="plain"
         aria-label="An uncharted tunnel"
         on.click={
-          game.sail_uncharted()
+          game.sail_uncharted(false)
           on.close()
         }
       >
@@ -47,9 +48,9 @@ pub view TunnelList(on.close) {
 view TunnelButton(destination: Destination, name: Str, on.pick) {
   <button
     class="plain"
-    aria-current={if destination == game.destination { "true" }}
+    aria-current={if Course { destination } == game.course { "true" }}
     on.click={
-      game.pick(destination)
+      game.pick(Course { destination })
       on.pick()
     }
   >
