@@ -251,6 +251,8 @@ hgroup, .tools { flex: 1 1 0 }
 .rules li { margin: .3rem 0 }
 .matches { min-height: 3rem }
 
+.locks { margin: .8rem 0 0; font-weight: 700 }
+
 .tunnels { display: grid; grid-template-columns: repeat(auto-fill, minmax(min(10.5rem, 45%), 1fr)); gap: .6rem; margin-top: .6rem }
 
 .tunnels button {
@@ -272,6 +274,7 @@ hgroup, .tools { flex: 1 1 0 }
 .stars { color: var(--tall); font-size: 1rem }
 
 .profile { width: 100%; height: 1.8rem; border-radius: 3px; fill: var(--night); shape-rendering: crispEdges }
+.profile .gate { fill: currentColor }
 [data-rock=brick] { background: #a2583f }
 [data-rock=moss] { background: #5d8050 }
 [data-rock=slate] { background: #667299 }

@@ -1,6 +1,7 @@
 import test_tabs { BrowserTab, css, wait }
 import ./player {
-  diggers_words, gauges, logbook, open_game, own_words, type_keys, unfinished_words,
+  caption, diggers_words, gauges, logbook, open_game, own_words, type_keys, unfinished_words,
+  with_locks,
 }
 
 with test_tabs
@@ -186,4 +187,95 @@ test "a tunnel off the canal is the same after a reload" {
   ahead = tab.name_of(css("canvas"))
   tab.reload()
   expect tab.has_text(css("hgroup"), title) and tab.name_of(css("canvas")) == ahead
+}
+
+// The first tunnel's best, and its number of gates, as the open list shows them.
+fn first_entry(tab: BrowserTab) -> (Text, Int) {
+  first = ".tunnels:first-of-type button:first-child"
+  (tab.texts(css("{first} small"))[0], tab.count(css("{first} .gate")))
+}
+
+test "a tunnel has one best with locks and another without, and the switch shows each" {
+  set_time_limit(240s)
+  tab = open_game(address: with_locks)
+  tab.store(:local, "records", `{"bests":{"duckling":{"score":238,"stars":3}}}`)
+  tab.reload()
+  expect caption(tab) == "Duckling Cut with locks"
+  type_keys(tab, "normal rooms sweep cinnamon boat canal boats on ")
+  expect tab.is_visible("Daylight! You scored 168.") and tab.count(css(".earned")) == 2
+
+  for _ in 0..2 {
+    expect caption(tab) == "Duckling Cut with locks ★★☆ Best 168"
+    tab.click("Tunnels")
+    expect tab.is_checked("Locks") and first_entry(tab) == ("★★☆ Best 168", 4)
+    tab.click("Locks")
+    expect first_entry(tab) == ("★★★ Best 238", 0)
+    tab.reload()
+  }
+
+  tab.visit("/?tunnel=duckling")
+  expect caption(tab) == "Duckling Cut ★★★ Best 238"
+}
+
+test "two tabs in one tunnel, with locks and without, each save only their own best" {
+  set_time_limit(240s)
+  (plain, locked) = (open_game(), open_game(address: with_locks))
+  type_keys(plain, own_words.trim())
+  type_keys(locked, diggers_words.trim())
+  type_keys(plain, " ")
+  type_keys(locked, " ")
+  expect first_records(plain) == ["★★☆ Best 194", "☆☆☆"]
+  expect first_records(locked) == ["★★★ Best 238", "☆☆☆"]
+}
+
+test "the switch leaves the voyage alone until a tunnel is picked, and then its setting lasts" {
+  set_time_limit(240s)
+  tab = open_game(address: "/?tunnel=duckling&locks=yes")
+  type_keys(tab, "annivers")
+  expect gauges(tab) == "8/39 0/3 0/3 5/5 0" and caption(tab) == "Duckling Cut"
+  tab.click("Tunnels")
+  expect tab.count(css("[aria-current]")) == 1
+  tab.click("Locks")
+  expect tab.is_checked("Locks") and tab.count(css("[aria-current]")) == 0
+  tab.click("Close")
+  expect gauges(tab) == "8/39 0/3 0/3 5/5 0" and caption(tab) == "Duckling Cut"
+
+  tab.click("Tunnels")
+  expect not tab.is_checked("Locks")
+  tab.press_in("Locks", "space")
+  tab.click(css("b", text: "1. Duckling Cut"))
+  expect gauges(tab) == "0/39 0/3 0/3 5/5 0" and caption(tab) == "Duckling Cut with locks"
+  expect tab.address() == with_locks
+
+  type_keys(tab, diggers_words)
+  wait(1s)
+  tab.click("Share")
+  lines = (tab.copied() else "").lines()
+  expect lines[1] == "Duckling Cut with locks: 238 ★★★"
+  expect lines[2].starts_with("http") and lines[2].ends_with("/?tunnel=duckling&locks=on")
+  tab.click("Next tunnel")
+  expect caption(tab) == "Miller’s Arch with locks" and tab.address() == "/?tunnel=miller&locks=on"
+}
+
+test "with locks, picking the open tunnel keeps the voyage, unless the switch is turned off" {
+  tab = open_game(address: with_locks)
+  type_keys(tab, "annive")
+  shown = tab.screen()
+  pick(tab, "1. Duckling Cut")
+  expect tab.screen() == shown
+  tab.click("Tunnels")
+  tab.click("Locks")
+  tab.click(css("b", text: "1. Duckling Cut"))
+  expect gauges(tab) == "0/39 0/3 0/3 5/5 0" and tab.address() == "/?tunnel=duckling"
+}
+
+test "a tunnel off the canal opens as the switch is set" {
+  set_time_limit(120s)
+  (button, has_locks) = (each("Today’s tunnel", "An uncharted tunnel"), each(false, true))
+  tab = open_game(address: if has_locks { "/" } else { with_locks })
+  tab.click("Tunnels")
+  tab.click("Locks")
+  tab.click(css("b", text: button))
+  expect caption(tab).ends_with(" with locks") == has_locks
+  expect tab.address().ends_with("&locks=on") == has_locks
 }

@@ -1,10 +1,9 @@
-// The dialog for choosing a tunnel. None is locked.
+// The dialog for choosing a tunnel. Any of them can be picked at any time.
 import icons { Icon }
 import locale
 import ../game
 import ../rules/canal { Stop }
 import ../rules/course { Course }
-import ../rules/destination { Destination }
 import ../rules/records { star_row }
 import ../saved
 import ./best { StarsAndScore }
@@ -12,13 +11,26 @@ import ./panel { Panel }
 
 pub view TunnelList(on.close) {
   var today = locale.local_date(Clock.now())
+  var has_locks = game.course.has_locks
 
   <Panel title="Tunnels" on.close={on.close()}>
     <p>"Tunnels further along the canal tend to have less room to spare."</p>
+    <label class="locks">
+      <input
+        type="checkbox"
+        role="switch"
+        aria-describedby="about-locks"
+        checked={edit @has_locks}
+      />
+      "Locks"
+    </label>
+    <p id="about-locks">
+      "Adds gates that only a tall or a deep letter opens, and keeps separate bests."
+    </p>
     <div class="tunnels">
       for stop in Stop.all {
         <TunnelButton
-          destination={:canal(stop)}
+          course={Course { destination: :canal(stop), has_locks: @has_locks }}
           name="{stop.number()}. {stop.title}"
           on.pick={on.close()}
         />
@@ -27,13 +39,17 @@ pub view TunnelList(on.close) {
     <h3>"Off the canal"</h3>
     <div class="tunnels">
       if @today is some(date) {
-        <TunnelButton destination={:daily(date)} name="Today’s tunnel" on.pick={on.close()}/>
+        <TunnelButton
+          course={Course { destination: :daily(date), has_locks: @has_locks }}
+          name="Today’s tunnel"
+          on.pick={on.close()}
+        />
       }
       <button
         class="plain"
         aria-label="An uncharted tunnel"
         on.click={
-          game.sail_uncharted(false)
+          game.sail_uncharted(@has_locks)
           on.close()
         }
       >
@@ -45,27 +61,27 @@ pub view TunnelList(on.close) {
   </Panel>
 }
 
-view TunnelButton(destination: Destination, name: Str, on.pick) {
+view TunnelButton(course: Course, name: Str, on.pick) {
   <button
     class="plain"
-    aria-current={if Course { destination } == game.course { "true" }}
+    aria-current={if course == game.course { "true" }}
     on.click={
-      game.pick(Course { destination })
+      game.pick(course)
       on.pick()
     }
   >
-    <Profile destination={destination}/>
+    <Profile course={course}/>
     <b>{name}</b>
-    <small><StarsAndScore best={saved.records.best(destination.id())}/></small>
+    <small><StarsAndScore best={saved.records.best(course.id())}/></small>
   </button>
 }
 
-view Profile(destination: Destination) {
-  tunnel = destination.tunnel()
+view Profile(course: Course) {
+  tunnel = course.tunnel()
 
   <svg
     class="profile"
-    data-rock={destination.rock().name}
+    data-rock={course.destination.rock().name}
     viewBox="0 0 {tunnel.length()} 10"
     preserveAspectRatio="none"
     aria-hidden="true"
@@ -74,6 +90,10 @@ view Profile(destination: Destination) {
       top = if column.has_high_roof { 1 } else { 4 }
       bottom = if column.has_deep_bed { 9 } else { 7 }
       <rect x={at} y={top} width="1" height={bottom - top}/>
+      if column.gate is some(gate) {
+        y = if gate == :tall { 0 } else { 4 }
+        <rect class="gate" data-shape={gate.opened_by.name} x={at} y={y} width="1" height="6"/>
+      }
     }
   </svg>
 }
