@@ -1,6 +1,6 @@
 // Reads the picture back, pixel by pixel. app.tests has a sketch of the tunnel that these sail.
 import test_tabs { BrowserTab, TestColor, css, wait }
-import ./player { open_by_touch, open_game, small_phones, type_keys }
+import ./player { open_by_touch, open_game, small_phones, type_keys, with_locks }
 import ./scene/motion { looking_ahead }
 import ./scene/world { Camera, deep_bed, left_of, middle_of, vault_top }
 
@@ -9,8 +9,8 @@ with test_tabs
 // A tab whose boat has come to rest.
 type Sight { tab: BrowserTab, camera: Camera }
 
-fn look_after(keys: Str, boat_column: Int) -> Sight {
-  tab = open_game()
+fn look_after(keys: Str, boat_column: Int, address: Str = "/") -> Sight {
+  tab = open_game(address: address)
   type_keys(tab, keys)
   wait(3s)
   look(tab, boat_column)
@@ -126,8 +126,8 @@ test "a small phone shows the boat, and the roof, bed and numbers of eight colum
 }
 
 // `y` is measured down from the top of the map, which has 11 units to a column.
-fn Sight.map_color(self, column: Int, y: F64) -> TestColor {
-  across = (@camera.width / 2.0 + F64(column - 19) * 11.0) * @camera.scale
+fn Sight.map_color(self, column: Int, y: F64, x: F64 = 0.0) -> TestColor {
+  across = (@camera.width / 2.0 + F64(column - 19) * 11.0 + x) * @camera.scale
   @tab.color_at(css("canvas"), across, (@camera.height - 38.0 + y) * @camera.scale)
 }
 
@@ -152,4 +152,61 @@ test "with reduced motion, the boat is in place by the next frame" {
   type_keys(tab, "sailors swap")
   wait(40ms)
   expect is_teal(look(tab, 10).color(10, 0.0, 38.0))
+}
+
+fn is_white(color: TestColor) -> Bool { color.r > 170 and color.g > 170 and color.b > 170 }
+
+// This goes by where the arrow and the posts are, and not by their hue.
+fn Sight.gate(self, column: Int) -> Text {
+  if is_white(@color(column, 3.0, -49.0)) { return "^" }
+  if is_white(@color(column, 3.0, 23.0)) { return "v" }
+  if @color(column, 19.7, -90.0).g > 170 or @color(column, 19.7, 60.0).g > 170 { "o" } else { "." }
+}
+
+fn Sight.gates(self, first: Int, count: Int) -> Text {
+  List.filled_by(count, i => @gate(first + i)).join("")
+}
+
+test "gates are drawn in their columns, open once they're passed, and shut on backing out" {
+  set_time_limit(120s)
+  expect look_after("nor", 2).gates(3, 15) == "..............."
+  expect look_after("nor", 2, address: with_locks).gates(3, 15) == "..^.........v.."
+  expect look_after("normal ", 5, address: with_locks).gates(3, 15) == "..o.........v.."
+  expect look_after("normal <<", 4, address: with_locks).gates(3, 15) == "..^.........v.."
+}
+
+test "on a small phone, a gate's arrow, number and prize all show" {
+  set_time_limit(300s)
+  (width, height) = small_phones[each(0..small_phones.size)]
+  tab = open_by_touch(address: with_locks)
+  tab.resize(width, height, pixel_ratio: 2.0)
+  type_keys(tab, "a little gr")
+  wait(3s)
+  before_coin = look(tab, 8)
+  expect before_coin.camera.right() >= left_of(17) and 13.0 * before_coin.camera.scale >= 7.5
+  expect before_coin.gates(9, 8) == "......v."
+  expect before_coin.color(15, 4.0, 55.0).r > 150
+  expect before_coin.digit_count(15, font_size: 19) == 1
+  expect [14, 16].all(column => before_coin.digit_count(column) > 0)
+
+  type_keys(tab, "ey duck pad")
+  wait(3s)
+  before_lantern = look(tab, 17)
+  expect before_lantern.gates(18, 8) == "......^." and before_lantern.roof(24) == "L"
+  expect before_lantern.digit_count(24, font_size: 19) == 2
+}
+
+// An arrow is wider at its base, which is low if it points up.
+fn Sight.map_gate(self, column: Int) -> Text {
+  if is_white(@map_color(column, 18.5, x: 2.5)) { return "^" }
+  if is_white(@map_color(column, 11.5, x: 2.5)) { "v" } else { "." }
+}
+
+test "the map has an arrow for each gate that's shut, and still has the prizes at gates" {
+  set_time_limit(120s)
+  (keys, boat_column, arrows) = each(("", -1, "^v^^"), ("normal room", 9, ".v^^"))
+  sight = look_after(keys, boat_column, address: with_locks)
+  expect [5, 15, 24, 33].map(column => sight.map_gate(column)).join("") == arrows
+  expect is_amber(sight.map_color(5, 5.0, x: -5.5))
+  expect is_teal(sight.map_color(15, 24.0)) and is_amber(sight.map_color(24, 6.0))
 }

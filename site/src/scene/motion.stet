@@ -1,5 +1,6 @@
 // The voyage moves in whole columns, and this glides after it. The rules never read any of it.
 import ../rules/letters { Shape, shape_of }
+import ../rules/tunnel { Tunnel }
 import ../rules/voyage { Voyage }
 import ./world { column_at, middle_of }
 
@@ -11,6 +12,8 @@ pub data Motion {
   boat_x: F64 = middle_of(-1),
   camera_x: F64 = middle_of(-1),
   camera_share: F64 = looking_ahead,
+  // How many gates are open, with a fraction for one that's swinging.
+  open_gates: F64 = 0.0,
   // Each of these goes from 0 to 1.
   mast: F64 = 0.0,
   keel: F64 = 0.0,
@@ -28,11 +31,21 @@ pub fn Motion.follow(edit self, voyage: Voyage, seconds: F64) {
   ease(edit @mast, one_if(shape == :tall), 20.0 * seconds)
   ease(edit @keel, one_if(shape == :deep), 20.0 * seconds)
   ease(edit @sinking, one_if(voyage.stage() == :sunk), 1.5 * seconds)
+  ease(edit @open_gates, gates_before(voyage.tunnel, voyage.position()), 7.0 * seconds)
 
   // The boat lags behind a fast typist, and mustn't be seen to pass through rock meanwhile.
   passing = voyage.tunnel.column(column_at(@boat_x))
   if not passing.has_high_roof { @mast = 0.0 }
   if not passing.has_deep_bed { @keel = 0.0 }
+}
+
+// How far the gate in this column has swung, from 0 for shut to 1 for open.
+pub fn Motion.openness(self, tunnel: Tunnel, at: Int) -> F64 {
+  (@open_gates - gates_before(tunnel, at)).clamp(0.0, 1.0)
+}
+
+fn gates_before(tunnel: Tunnel, at: Int) -> F64 {
+  F64(tunnel.columns[..min(at, tunnel.length())].count(column => column.gate is not none))
 }
 
 fn ease(edit value: F64, target: F64, amount: F64) {

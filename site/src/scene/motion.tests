@@ -22,3 +22,16 @@ test "the mast stays down under a low roof while the boat catches up" {
 
   expect motion.mast > 0.99
 }
+
+test "a gate swings open over several frames, and shuts when the boat backs out" {
+  (opened, backed_out) = (sail("a low b", has_locks: true), sail("a low b<", has_locks: true))
+  var motion = Motion {}
+  motion.follow(backed_out, 100.0)
+  expect motion.openness(opened.tunnel, 4) == 0.0
+  motion.follow(opened, 0.1)
+  expect 0.2 < motion.openness(opened.tunnel, 4) < 0.8
+  motion.follow(opened, 1.0)
+  expect motion.openness(opened.tunnel, 4) > 0.99
+  motion.follow(backed_out, 1.0)
+  expect motion.openness(opened.tunnel, 4) < 0.01
+}

@@ -21,7 +21,9 @@ pub fn draw(pen: Pen, camera: Camera, voyage: Voyage, boat_x: F64, inks: RockInk
     () => {
       paint.box(pen, "#0d1017d9", -16.0, -4.0, width + 32.0, height + 8.0, radius: 6.0)
       paint.box(pen, inks.water, 0.0, 16.0, width, height - 16.0)
-      draw_columns(pen, voyage, step, inks)
+      draw_rock(pen, voyage, step, inks)
+      draw_gates(pen, voyage, step)
+      draw_prizes(pen, voyage, step)
       paint.moved(pen, min(boat_x / column_width, length + 0.5) * step, 15.0, () => {
         paint.shape(pen, "#ff5a48", "M-6 -1 H7 L4 4 H-4")
         paint.box(pen, "#f4ecd9", -3.0, -5.0, 6.0, 4.0)
@@ -30,15 +32,37 @@ pub fn draw(pen: Pen, camera: Camera, voyage: Voyage, boat_x: F64, inks: RockInk
   )
 }
 
-fn draw_columns(pen: Pen, voyage: Voyage, step: F64, inks: RockInks) {
-  wake = voyage.wake()
+fn draw_rock(pen: Pen, voyage: Voyage, step: F64, inks: RockInks) {
   for at, column in voyage.tunnel.columns {
     x = F64(at) * step
     paint.box(pen, inks.stone, x, 0.0, step - 0.5, if column.has_high_roof { 1.5 } else { 9.5 })
     if not column.has_deep_bed {
       paint.box(pen, inks.stone, x, 20.0, step - 0.5, height - 20.0)
     }
+  }
+}
 
+// A gate is two posts, which reach up or down. While it's shut, its leaves meet in an arrow that
+// points the same way. It may be wider than its column, since no neighbor has a prize.
+fn draw_gates(pen: Pen, voyage: Voyage, step: F64) {
+  for at, column in voyage.tunnel.columns {
+    gate = column.gate else continue
+    (posts, leaves) = match gate {
+      :tall => ("M-5.5 -2 V20 M5.5 -2 V20", "M-5.5 20 L0 10 5.5 20")
+      :deep => ("M-5.5 10 V30 M5.5 10 V30", "M-5.5 10 L0 20 5.5 10")
+    }
+
+    paint.moved(pen, (F64(at) + 0.5) * step, 0.0, () => {
+      if at >= voyage.position() { paint.shape(pen, "#f4ecd9", leaves) }
+      paint.stroke(pen, ink_of(gate.opened_by), 1.6, posts)
+    })
+  }
+}
+
+fn draw_prizes(pen: Pen, voyage: Voyage, step: F64) {
+  wake = voyage.wake()
+  for at, column in voyage.tunnel.columns {
+    x = F64(at) * step
     prize = column.prize else continue
     is_missed = at < wake.size and prize_caught(voyage.tunnel, wake, at) is none
     ink = if is_missed { missed_ink } else { ink_of(prize.caught_by) }

@@ -7,6 +7,7 @@ import ./barges
 import ./boat
 import ./cave
 import ./effects { Effects }
+import ./gates
 import ./hill
 import ./inks { inks_of }
 import ./motion { Motion }
@@ -44,6 +45,7 @@ pub fn Picture.draw(self, pen: Pen, destination: Destination, voyage: Voyage) {
   cave.draw_water(pen, camera, inks)
   hill.draw(pen, camera, tunnel.length(), inks)
   cave.draw_rock(pen, camera, tunnel, inks)
+  gates.draw(pen, camera, tunnel, @motion)
 
   prizes.draw(pen, camera, voyage, @seconds)
   prizes.draw_ruler(pen, camera, voyage)

@@ -54,8 +54,10 @@ pub fn draw_ruler(pen: Pen, camera: Camera, voyage: Voyage) {
   position = voyage.position()
   for at in camera.columns(voyage.tunnel.length()) {
     if at < position or (at == position and voyage.jammed is not none) { continue }
-    (color, font) = match voyage.tunnel.column(at).prize {
-      some(prize) => (ink_of(prize.caught_by), "bold 19px sans-serif")
+    column = voyage.tunnel.column(at)
+    wanted = column.gate.map(gate => gate.opened_by) else column.prize.map(prize => prize.caught_by)
+    (color, font) = match wanted {
+      some(shape) => (ink_of(shape), "bold 19px sans-serif")
       none => ("#f4ecd988", "13px sans-serif")
     }
 
