@@ -210,3 +210,11 @@ test "the map has an arrow for each gate that's shut, and still has the prizes a
   expect is_amber(sight.map_color(5, 5.0, x: -5.5))
   expect is_teal(sight.map_color(15, 24.0)) and is_amber(sight.map_color(24, 6.0))
 }
+
+test "a bump shows its letter in pale blue, where a knock's is red" {
+  set_time_limit(120s)
+  bumped = look_after("annivn", 4, address: with_locks).color(5, -11.0, -12.0)
+  expect bumped.b > 220 and bumped.r < 190
+  knocked = look_after("annivp", 4, address: with_locks).color(5, -12.0, -12.0)
+  expect knocked.r > 240 and knocked.b < 130
+}

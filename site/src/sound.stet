@@ -25,6 +25,7 @@ fn tune_for(what: Happening) -> List<F64> {
     :caught(:lantern) => [1174.7, 1568.0]
     :caught(:coin) => [784.0, 1046.5, 1318.5]
     :knocked(_) => [98.0, 73.4]
+    :bumped => [196.0]
     :finished_word(_) => [440.0, 523.3]
     :arrived => [392.0, 523.3, 659.3, 784.0, 659.3, 1046.5]
     :sank => [293.7, 261.6, 220.0, 174.6, 146.8, 110.0]

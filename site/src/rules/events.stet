@@ -8,6 +8,7 @@ pub type Happening =
   | moved(Shape)
   | caught(Prize)
   | knocked(Shape)
+  | bumped
   | finished_word(points: Int)
   | arrived
   | sank
@@ -28,7 +29,12 @@ pub fn events_between(before: Voyage, after: Voyage) -> List<VoyageEvent> {
     events.push(VoyageEvent { what: :finished_word(points[word]), column: after.word_start() - 1 })
   }
 
-  if after.knocks > before.knocks and after.jammed is some(letter) {
+  if after.bumped_gate() is not none {
+    // Nothing changes a stuck voyage without freeing it, so any change means a new bump.
+    if after != before {
+      events.push(VoyageEvent { what: :bumped, column: wake.size })
+    }
+  } else if after.knocks > before.knocks and after.jammed is some(letter) {
     events.push(VoyageEvent { what: :knocked(shape_of(letter)), column: wake.size })
   }
 

@@ -16,3 +16,10 @@ test "knocks and endings are reported once" {
 }
 
 test "backing up reports nothing" { expect happenings("ah so", "<<<<").is_empty() }
+
+test "a bump is reported once, and not as a knock" {
+  (before, then, expected) =
+    each(("a low ", "e", 1), ("a low e", "<n", 1), ("a low e", "", 0), ("a low e", "nd ", 0))
+  events = events_between(sail(before, has_locks: true), sail("{before}{then}", has_locks: true))
+  expect events == List.filled(expected, VoyageEvent { what: :bumped, column: 4 })
+}

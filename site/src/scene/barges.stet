@@ -3,7 +3,7 @@ import browser
 import ../rules/letters { shape_of }
 import ../rules/voyage { Voyage }
 import ./glyphs { outline_of }
-import ./inks { hurt_ink, ink_of }
+import ./inks { bump_ink, hurt_ink, ink_of }
 import ./paint { Pen }
 import ./world { Camera, column_width, left_of, middle_of }
 
@@ -48,12 +48,16 @@ fn draw_hull(pen: Pen, color: Str, left: F64, right: F64) {
   paint.box(pen, "#ffffff55", left + 3.0, 0.0, right - left - 6.0, 2.2)
 }
 
-// Shows the letter that didn't fit, overlapping the rock that it hit.
+// Shows the letter that didn't fit, overlapping the rock that it hit or the gate that it bumped.
 pub fn draw_jam(pen: Pen, voyage: Voyage) {
   letter = voyage.jammed else return
   at = voyage.position()
-  paint.glow(pen, "255 60 40", 0.6, middle_of(at), world.strike_y(shape_of(letter)), 52.0)
-  draw_letter(pen, hurt_ink, letter, at, 1.0)
+  if voyage.bumped_gate() is not none {
+    draw_letter(pen, bump_ink, letter, at, 1.0)
+  } else {
+    paint.glow(pen, "255 60 40", 0.6, middle_of(at), world.strike_y(shape_of(letter)), 52.0)
+    draw_letter(pen, hurt_ink, letter, at, 1.0)
+  }
 }
 
 fn draw_letter(pen: Pen, color: Str, letter: u8, at: Int, size: F64) {

@@ -4,9 +4,9 @@ import math { tau }
 import random { Rng }
 import ../rules/events { VoyageEvent }
 import ../rules/letters { Shape }
-import ./inks { hurt_ink, ink_of }
+import ./inks { bump_ink, hurt_ink, ink_of }
 import ./paint { Pen }
-import ./world { coin_y, lantern_y, middle_of, strike_y }
+import ./world { coin_y, lantern_y, left_of, middle_of, strike_y, waterline }
 
 table Kind | count: Int | speed: F64 | gravity: F64 | radius: F64 | lifetime: F64 {
   smoke    | 3          | 9.0        | -6.0         | 4.5         | 1.1
@@ -46,6 +46,7 @@ pub fn Effects.show(edit self, event: VoyageEvent) {
       @burst(:rubble, hurt_ink, x, strike_y(shape))
       @jolt = 7.0
     }
+    :bumped => @burst(:bubble, bump_ink, left_of(event.column), waterline)
     :finished_word(points) => @burst(:points, ink_of(:small), x, -58.0, text: "+{points}")
     :arrived => for i, shape in Shape.all {
       @burst(:firework, ink_of(shape), x + 60.0 + F64(i) * 80.0, -120.0 - F64(i % 2) * 45.0)

@@ -12,6 +12,7 @@ pub table inks_of(rock: Rock) -> RockInks {
 }
 
 pub const hurt_ink = "#ff7a6b"
+pub const bump_ink = "#a5d3f0"
 
 // style.css uses the same colors for the keys.
 pub table ink_of(shape: Shape) -> Str {
