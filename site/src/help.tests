@@ -12,6 +12,13 @@ test "the help publishes the height and depth of all 26 letters" {
     == ["b d f h k l t", "a c e i m n o r s u v w x z", "g j p q y"]
 }
 
+test "the help explains gates and bumps" {
+  tab = open_game()
+  tab.click("How to play")
+  expect tab.has_text(css(".rules"), "A tall gate ▲ opens for any tall letter, and a deep gate ▼")
+  expect tab.has_text(css(".rules"), "only a bump")
+}
+
 test "the word list can be searched without moving the boat" {
   tab = open_game()
   tab.click("How to play")

@@ -67,6 +67,7 @@ test "a reload, Start over, Try again and Sail it again all keep the locks" {
   tab = open_game(address: with_locks)
   tab.reload()
   expect caption(tab) == "Duckling Cut with locks"
+  expect tab.is_visible("Any words will do, if they clear the rock and the gates.")
   steps = [("so", "Start over"), ("b<b<b<b<b", "Try again"), (diggers_words, "Sail it again")]
   for (keys, button) in steps {
     type_keys(tab, keys)

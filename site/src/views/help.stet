@@ -19,7 +19,7 @@ pub view Help(on.close) {
         "These need a high roof. A lantern is worth {Prize.lantern.points}."
       </ShapeCard>
       <ShapeCard shape={:small} name="Small">
-        "These fit anywhere. The dot on an i doesn’t count."
+        "These never hit rock. The dot on an i doesn’t count."
       </ShapeCard>
       <ShapeCard shape={:deep} name="Deep">
         "These need deep water. A coin is worth {Prize.coin.points}."
@@ -36,9 +36,12 @@ pub view Help(on.close) {
       <li>
         <kbd>"?"</kbd>" asks the heron for words that fit, {hints_per_voyage} times a voyage."
       </li>
-      <li>"A letter that doesn’t fit is a knock, and {knocks_to_sink} knocks sink the boat."</li>
+      <li>"A letter that hits rock is a knock, and {knocks_to_sink} knocks sink the boat."</li>
       <li>
         "Long words pay. Inside the tunnel, a word’s first letter scores 1, its second 2, and so on."
+      </li>
+      <li>
+        "Switch on Locks in Tunnels to add gates. A tall gate ▲ opens for any tall letter, and a deep gate ▼ for any deep one. Another letter that clears the rock is only a bump: back off, at no cost to your hull or stars."
       </li>
     </ul>
     <WordFinder/>
