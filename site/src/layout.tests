@@ -23,7 +23,13 @@ test "on a phone, the title is clear of the Tunnels button" {
 
 test "at any width, each part of the header has its own room" {
   set_time_limit(120s)
-  tab = if each(true, false) { open_by_touch(address: "/?tunnel=2027-01-08") } else { open_game() }
+  locks = each("", "&locks=on")
+  tab = if each(true, false) {
+    open_by_touch(address: "/?tunnel=2027-01-08{locks}")
+  } else {
+    open_game(address: "/?tunnel=duckling{locks}")
+  }
+
   parts = css("#game > header :is(h1, p, button, .gauges div)")
   for width in [320, 360, 390, 430, 600, 768, 960, 961, 1280] {
     tab.resize(width, 800)

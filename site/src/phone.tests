@@ -77,9 +77,10 @@ fn expect_in_view_everywhere(tab: BrowserTab, parts: Str) -> List<BoundingBox> {
 }
 
 // No other tunnel has a longer name.
-fn open_with_full_header() -> BrowserTab {
-  tab = open_by_touch(address: "/?tunnel=2027-01-07")
-  tab.store(:local, "records", `{"bests":{"2027-01-07":{"score":888,"stars":3}}}`)
+fn open_with_full_header(day: Str = "2027-01-07", has_locks: Bool = false) -> BrowserTab {
+  (locks, id) = if has_locks { ("&locks=on", "locks/{day}") } else { ("", "{day}") }
+  tab = open_by_touch(address: "/?tunnel={day}{locks}")
+  tab.store(:local, "records", `{"bests":{"` + id + `":{"score":888,"stars":3}}}`)
   expect tab.is_visible("★★★ Best 888")
   tab
 }
@@ -98,9 +99,22 @@ test "on any screen, a voyage is all in view, and no advice or hint moves a key"
   expect expect_in_view_everywhere(tab, under_way) == keys
 }
 
+test "with locks too, a voyage is all in view on any screen, and no advice or hint moves a key" {
+  set_time_limit(300s)
+  tab = open_with_full_header(day: "2027-01-08", has_locks: true)
+  expect advice(tab).starts_with("Type a word to set off.") and advice(tab).contains(", and letter")
+  keys = expect_in_view_everywhere(tab, under_way)
+  expect keys.all(key => key.width >= 30.0 and key.height >= 30.0)
+  type_keys(tab, "?")
+  expect expect_in_view_everywhere(tab, under_way) == keys
+  type_keys(tab, "m".repeat(14))
+  expect tab.count(css(".hint b")) == 3 and advice(tab).starts_with("Bump!")
+  expect expect_in_view_everywhere(tab, under_way) == keys
+}
+
 test "on any screen, both endings are in view" {
-  set_time_limit(240s)
-  tab = open_with_full_header()
+  set_time_limit(480s)
+  tab = open_with_full_header(has_locks: each(false, true))
   type_keys(tab, "quiet ducklings argued near narrow pillars before shy geese yawned amid ")
   type_keys(tab, each("rusty gates ", "bgbgbg<".repeat(12)))
   expect tab.count(css(".ending h2")) == 1
