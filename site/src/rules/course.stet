@@ -27,6 +27,8 @@ pub fn Course.from_address(tunnel: Text?, locks: Text?) -> Course? {
 }
 
 pub fn Course.tunnel(self) -> Tunnel {
+  claim @has_locks or every column in result.columns { column.gate is none }
+
   tunnel = @destination.tunnel()
   if @has_locks { tunnel.with_locks() } else { tunnel }
 }

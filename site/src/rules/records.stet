@@ -22,6 +22,11 @@ pub fn finish_of(course: Course, voyage: Voyage) -> Finish? {
     finish.id == course.id() and record_of(voyage) == finish.earned
   }
 
+  // A result with locks is never filed with a best without, nor the reverse.
+  claim every other: Course {
+    if result is some(finish) and other.has_locks != course.has_locks { finish.id != other.id() }
+  }
+
   Finish { id: course.id(), earned: try record_of(voyage) }
 }
 
@@ -66,6 +71,11 @@ pub fn Records.note_all(edit self, finishes: [Finish]) {
   claim every id: Text {
     @best(id).stars == (old self).best(id).stars
       or any finish in finishes { finish.id == id and finish.earned.stars == @best(id).stars }
+  }
+
+  // A best only changes by a result that's filed with it.
+  claim every id: Text {
+    @best(id) == (old self).best(id) or any finish in finishes { finish.id == id }
   }
 
   for finish in finishes { @note(finish.id, finish.earned) }

@@ -12,6 +12,16 @@ const prize_spacing = 5
 // `spare_room` is the share of the roof and the bed that's dug out whether or not the route needs
 // it.
 pub fn dig(route: Phrase, spare_room: F64, edit rng: Rng) -> Tunnel {
+  claim result.route == route
+  claim every column in result.columns { column.gate is none }
+
+  // Prizes can't crowd out every gate. One tall or deep letter after the fifth is enough.
+  claim every at, letter in route.spelling() {
+    if at >= 5 and shape_of(letter) != :small {
+      any column in result.with_locks().columns { column.gate is not none }
+    }
+  }
+
   letters = route.letters()
   roof = open_stretches(letters.size, spare_room, edit rng)
   bed = open_stretches(letters.size, spare_room, edit rng)
@@ -32,6 +42,9 @@ fn open_stretches(length: Size, share: F64, edit rng: Rng) -> List<Bool> {
 }
 
 fn place_prizes(letters: [u8]) -> List<Prize?> {
+  claim result.size == letters.size
+  claim every at in 1..result.size { result[at - 1] is none or result[at] is none }
+
   var prizes = List<Prize?>(), next_free = 2
   for at, letter in letters {
     // Deep letters are the rarer kind, so a lantern gives way to a coin that's just ahead.

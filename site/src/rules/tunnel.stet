@@ -22,6 +22,9 @@ pub fn Tunnel.carve(route: Phrase, rough: [Column]) -> Tunnel {
   require rough.size == route.letters().size
   claim result.route == route
   claim every column in result.columns { column.gate is none }
+  claim every at, column in result.columns {
+    column.prize is none or column.prize == rough[at].prize
+  }
 
   // No other rock is cut, and no other prize is dropped.
   claim every at, letter in route.spelling() {
@@ -51,14 +54,23 @@ pub fn Tunnel.with_locks(self) -> Tunnel {
     column == Column { ..@columns[at], gate: column.gate }
   }
 
-  // A gate stands in each suitable column from the fifth on, unless one of the six before has one.
   claim every at, column in result.columns {
-    is_clear = every earlier in max(at - 6, 0)..at { result.columns[earlier].gate is none }
-    (column.gate is not none) == (at + 1 >= 5 and @suits_gate(at) and is_clear)
+    (column.gate is not none) == @is_gate_due(result.columns, at)
   }
 
   var columns = List<Column>(), next_free = first_gate_column
   for at, letter in @route.letters() {
+    invariant columns.size == at
+    invariant every i, column in columns { column == Column { ..@columns[i], gate: column.gate } }
+    invariant every i, column in columns { column.admits(shape_of(@route.spelling()[i])) }
+    invariant every i, column in columns { (column.gate is not none) == @is_gate_due(columns, i) }
+
+    // `next_free` is seven past the last gate, if there's been one.
+    invariant every i, column in columns { column.gate is none or i + gate_spacing <= next_free }
+    invariant next_free == first_gate_column
+      or (gate_spacing <= next_free < at + gate_spacing
+        and columns[next_free - gate_spacing].gate is not none)
+
     is_beside_prize = @column(at - 1).prize is not none or @column(at + 1).prize is not none
     gate = if at < next_free or is_beside_prize { none } else { gate_for(shape_of(letter)) }
     if gate is not none { next_free = at + gate_spacing }
@@ -68,10 +80,15 @@ pub fn Tunnel.with_locks(self) -> Tunnel {
   Tunnel { columns, route: @route }
 }
 
-spec fn Tunnel.suits_gate(self, at: Int) -> Bool {
-  shape_of(@route.spelling()[at]) != :small
+// A gate is due in each suitable column from the fifth on, unless one of the six before it has one.
+spec fn Tunnel.is_gate_due(self, built: [Column], at: Int) -> Bool {
+  is_suitable = shape_of(@route.spelling()[at]) != :small
     and @columns.get(at - 1)?.prize is none
     and @columns.get(at + 1)?.prize is none
+
+  at + 1 >= 5
+    and is_suitable
+    and every earlier in max(at - 6, 0)..at { built[earlier].gate is none }
 }
 
 pub fn Tunnel.length(self) -> Size { @columns.size }

@@ -10,7 +10,11 @@ pub view Logbook() {
       for word in words { <b>{word}</b> }
     </p>
   } else if game.voyage.log.words.is_empty() {
-    obstacles = if game.course.has_locks { "the rock and the gates" } else { "the roof and the rocks" }
+    obstacles = if game.course.has_locks {
+      "the rock and the gates"
+    } else {
+      "the roof and the rocks"
+    }
     <p class="logbook">"Any words will do, if they clear {obstacles}."</p>
   } else {
     points = points_by_word(game.voyage.tunnel, game.voyage.log)
