@@ -4,7 +4,7 @@ import random { Rng }
 import ./column { Column, Prize }
 import ./letters { shape_of }
 import ./phrase { Phrase }
-import ./tunnel { Tunnel }
+import ./tunnel { Tunnel, has_room_for_a_gate }
 
 // Prizes are at least this many columns apart, so that one word seldom has to catch two.
 const prize_spacing = 5
@@ -26,11 +26,21 @@ pub fn dig(route: Phrase, spare_room: F64, edit rng: Rng) -> Tunnel {
   roof = open_stretches(letters.size, spare_room, edit rng)
   bed = open_stretches(letters.size, spare_room, edit rng)
   prizes = place_prizes(letters)
-  Tunnel.carve(route, List.filled_by(letters.size, at => Column {
+  dug = Tunnel.carve(route, List.filled_by(letters.size, at => Column {
     has_high_roof: roof[at],
     has_deep_bed: bed[at],
     prize: prizes[at],
   }))
+
+  prove every at, letter in route.spelling() {
+    if at >= 5 and shape_of(letter) != :small {
+      any column in dug.with_locks().columns { column.gate is not none }
+    }
+  } by {
+    has_room_for_a_gate(dug, at)
+  }
+
+  dug
 }
 
 // Opens a few columns at a time, which is easier to read than a scatter of single ones.

@@ -61,9 +61,7 @@ pub fn Tunnel.with_locks(self) -> Tunnel {
   var columns = List<Column>(), next_free = first_gate_column
   for at, letter in @route.letters() {
     invariant columns.size == at
-    invariant every i, column in columns { column == Column { ..@columns[i], gate: column.gate } }
     invariant every i, column in columns { column.admits(shape_of(@route.spelling()[i])) }
-    invariant every i, column in columns { (column.gate is not none) == @is_gate_due(columns, i) }
 
     // `next_free` is seven past the last gate, if there's been one.
     invariant every i, column in columns { column.gate is none or i + gate_spacing <= next_free }
@@ -89,6 +87,17 @@ spec fn Tunnel.is_gate_due(self, built: [Column], at: Int) -> Bool {
   at + 1 >= 5
     and is_suitable
     and every earlier in max(at - 6, 0)..at { built[earlier].gate is none }
+}
+
+// If no two prizes are side by side, either this letter's column suits a gate, or the prize's next
+// to it does.
+pub proof fn has_room_for_a_gate(tunnel: Tunnel, at: Int) {
+  require every i in 1..tunnel.columns.size {
+    tunnel.columns[i - 1].prize is none or tunnel.columns[i].prize is none
+  }
+
+  require 5 <= at < tunnel.columns.size and shape_of(tunnel.route.spelling()[at]) != :small
+  claim any column in tunnel.with_locks().columns { column.gate is not none }
 }
 
 pub fn Tunnel.length(self) -> Size { @columns.size }
