@@ -78,21 +78,29 @@ These are the choices made about locks:
 - The advice names a gate where it would name a prize. So it doesn't while it says to press Space or
   Backspace, except after a bump. A prize in the gate's own column isn't named.
 - The list marks the open tunnel only while the switch is set as the voyage is.
+- A visit that names no tunnel keeps its bare address, so a reload chooses again by the rule above.
+- A hint frees a bumped boat, as it does a knocked one. While the boat is stuck, the letter that bumped
+  stands in place of the gate's number.
 - The sign at the tunnel's mouth has the name alone, without "with locks".
 
 ## What's proved
 
-- **Each letter takes exactly one column.** While the boat is under way, a letter that fits moves it
-  one column, and one that doesn't leaves it in place and costs one knock. Finishing a word doesn't
-  move it.
+- **Each letter takes exactly one column.** While the boat is under way, a letter that clears the rock
+  and opens any gate moves it one column. One that hits rock leaves it in place and costs one knock.
+  Any other is a bump, which jams the boat and changes nothing else. Finishing a word doesn't move it.
 - **So does going back.** Backspace takes off just the last letter. If it frees a jam or reopens a word
   instead, the boat stays where it is. Esc goes back to the start of the word. Neither undoes a knock.
 - **A collision depends only on the letter's height and depth,** which are those in the table above,
   and on the column that it enters. No letter of a voyage is ever in a column that it doesn't fit,
-  and only rock can jam or sink the boat.
+  and only rock or a gate can jam the boat.
+- **No boat is ever in or past a gate without a letter of its shape there,** and only rock costs hull
+  or sinks the boat.
+- **Gates stand just where the rule above puts them,** and adding them changes no rock, prize or word.
+  A tunnel without locks has none. One with a tall or deep letter after its fifth column gets at least
+  one. That every sentence has such a letter is only tested.
 - **Every tunnel is carved around a sequence of words.** They're all listed and different. They fill
-  the tunnel exactly, fit every column and catch every prize. Sailed without a knock, they earn three
-  stars and the score to beat.
+  the tunnel exactly, fit every column, open every gate and catch every prize. Sailed without a knock,
+  they earn three stars and the score to beat.
 - **No word is in a voyage twice.** A word is accepted just when it's listed and new. It counts as
   unlisted, or as already used, just when it is.
 - A boat has arrived just when its finished words reach the end, and has sunk just at its fifth knock.
@@ -100,11 +108,14 @@ These are the choices made about locks:
 - The score is the points of the finished words' letters inside the tunnel, plus 15 for each lantern
   with a tall letter in its column, and 25 for each coin with a deep one. Each star is earned just as
   described above, and only on arrival.
-- Each hinted word is listed, new, and clears the rock when it follows the finished words. A hint has
-  three different words if that many fit. The words that are counted as fitting are just the listed,
-  new ones that begin with what's been typed and clear the rock.
+- Each hinted word is listed and new, and passes the rock and the gates when it follows the finished
+  words. A hint has three different words if that many fit. The words that are counted as fitting are
+  just the listed, new ones that begin with what's been typed and pass the rock and the gates.
 - Each number that's written over the columns ahead is the place of that column's letter in the word.
 - An id leads back to its own destination, and no two destinations share an id or a seed.
+- **A result with locks never changes a best without, nor the reverse.** The two are filed under
+  different ids, and a best only changes by a result with its id. The id without locks is the old one.
+  That the page files a result under the setting that was sailed is only tested.
 - Only a voyage that has arrived has a result to save, which is its own score and stars. Code outside
   rules/records.stet that builds a result in another way doesn't compile, unless it reads one from JSON.
 - Noting a result never lowers a best score or its stars, or changes another tunnel's. When saved
@@ -128,20 +139,25 @@ These are the choices made about locks:
 
 - That tunnels stay as they were published, and that no two are alike. That covers the twelve named
   ones, all the uncharted ones, and each day from 2027 to 2030. site/src/rules/charts.txt draws some.
+- That each of those has a gate with locks, and that its gates stay put. For other days, a test checks
+  that each verb that their sentences draw on has a tall or deep letter.
+- The Locks switch, reading it from the address, which tunnel comes first or next, and that the setting
+  reaches the tunnel that's sailed.
 - The making of plurals and tenses, and the advice.
 - Which of the fitting words a hint picks, when it shows, and that a voyage has three.
 - The keys, dialogs, links and saved records, including two tabs that sail at once. After each event,
-  page tests check that the tunnel being sailed is the one whose id would be saved.
+  page tests check that the tunnel being sailed, gates and all, is the one whose id would be saved.
 - That a result outlasts another tab's save, or the loss of local storage. Each has a file of its own.
   A visit picks its first tunnel before those load, so after such a loss it may open one that's
   finished, until the next arrival.
 - What the page shows. Page tests read back the gauges and the ending, and read the canvas's pixels
-  for rock, prizes, mast, keel, map, and the column where the numbers go from one digit to two. They
-  also check that nothing in the header overlaps, at nine widths.
+  for rock, prizes, gates, a bump, mast, keel, map, and the column where the numbers go from one digit
+  to two. They also check that nothing in the header overlaps, at nine widths.
 - That the best by a tunnel's name is its own, and that picking the open tunnel keeps the voyage.
 - That the header, tunnel, advice, hint and keys are in view together, on 23 touch screens from 360x500
   and 568x320 up, and that each key is at least 30 pixels each way and stays put. An ending's stars,
-  score and buttons are in view too. On four small phones, the eight columns ahead are read back.
+  score and buttons are in view too. On four small phones, the eight columns ahead are read back. All of
+  that is tested with locks too, where a gate's arrow, number and prize are read back.
 
 The scenery and the rest of the canvas's text were only looked at. Nobody has listened to the sound.
 
