@@ -1,6 +1,6 @@
 // app.tests has a sketch of the tunnel that these sail.
 import test_tabs { BoundingBox, BrowserTab, css, wait }
-import ./player { diggers_words, gauges, open_game, own_words, type_keys }
+import ./player { caption, diggers_words, gauges, open_game, own_words, type_keys }
 
 with test_tabs
 
@@ -81,14 +81,26 @@ test "five knocks sink the boat, and it can set off again" {
   expect gauges(tab) == "2/39 0/3 0/3 5/5 3"
 }
 
-test "uncharted tunnels follow the last one on the canal" {
+test "locks follow the last tunnel on the canal, even if the others are unfinished" {
   set_time_limit(120s)
   tab = open_game(address: "/?tunnel=dark")
   type_keys(tab, "every journey through darkness ends in morning ")
   type_keys(tab, "so type bravely captain for day is near ")
   wait(1s)
   tab.click("Next tunnel")
-  expect tab.has_text(css("hgroup"), "Uncharted no. ")
+  expect caption(tab) == "Duckling Cut with locks"
+}
+
+test "an uncharted tunnel follows one off the canal, with the same setting" {
+  set_time_limit(240s)
+  locks = each("", "&locks=on")
+  tab = open_game(address: "/?tunnel=2027-01-07{locks}")
+  type_keys(tab, "quiet ducklings argued near narrow pillars ")
+  type_keys(tab, "before shy geese yawned amid rusty gates ")
+  wait(1s)
+  tab.click("Next tunnel")
+  expect caption(tab).starts_with("Uncharted no. ")
+  expect caption(tab).ends_with(" with locks") == (locks != "")
 }
 
 test "a shared result has the score, the stars and a link" {
