@@ -96,8 +96,8 @@ These are the choices made about locks:
 - **No boat is ever in or past a gate without a letter of its shape there,** and only rock costs hull
   or sinks the boat.
 - **Gates stand just where the rule above puts them,** and adding them changes no rock, prize or word.
-  A tunnel without locks has none. One with a tall or deep letter after its fifth column gets at least
-  one. That every sentence has such a letter is only tested.
+  A tunnel without locks has none. With locks, there's at least one if the sentence has a tall or deep
+  letter after its fifth. That every sentence has such a letter is only tested.
 - **Every tunnel is carved around a sequence of words.** They're all listed and different. They fill
   the tunnel exactly, fit every column, open every gate and catch every prize. Sailed without a knock,
   they earn three stars and the score to beat.
