@@ -43,7 +43,7 @@ These are the choices made where SPEC.md is silent:
   letters get through any tunnel without locks, and may beat the diggers, but they catch nothing.
 - A tunnel needn't have both prizes. Of the uncharted ones, 143 have no lantern, and five have no coin.
 - Start over, picking another tunnel and a reload all start afresh without asking. Picking the tunnel
-  that you're in, with the same setting of Locks, only closes the list, unless the voyage is over.
+  that you're in closes the list and carries on, unless the voyage is over.
 - Only an arrival saves a result. The browser keeps your best score and most stars for each tunnel,
   and the open tunnel's show by its name. A tunnel with no result shows neither.
 - On a short screen the legend gives way, and so does the logbook at an ending. A phone on its side has
@@ -66,6 +66,10 @@ With locks, a tunnel keeps its rock, prizes, sentence, scoring and stars, and ga
 - **Choosing them.** The Locks switch in Tunnels starts as the voyage is. It sets the bests and gates
   that the list shows, and what a pick opens. The address is like `?tunnel=duckling&locks=on`. Any other
   value means no locks, and `locks` is ignored unless a real tunnel is named.
+- **Switching on the way.** Until a voyage is over, picking its tunnel with the other setting carries
+  it on with that setting, and with its words, the word being typed, its hull and its hints. A bumped
+  boat is freed, and a knocked one stays stuck. A result counts under the setting that it arrives with,
+  and switching saves nothing. The list marks the open tunnel whichever way the switch is set.
 - **Going on.** Share, a reload, starting over and Next tunnel keep the setting, except that The Long
   Dark without locks leads to Duckling Cut with them. A visit that names no tunnel opens the first
   unfinished named one without locks, or else the first unfinished with them, or else Duckling Cut
@@ -77,8 +81,14 @@ These are the choices made about locks:
 
 - The advice names a gate where it would name a prize. So it doesn't while it says to press Space or
   Backspace, except after a bump. A prize in the gate's own column isn't named.
-- The list marks the open tunnel only while the switch is set as the voyage is.
-- A visit that names no tunnel keeps its bare address, so a reload chooses again by the rule above.
+- Locks stay off if the boat is in or past a gate's column without a letter of its shape there, since no
+  boat may pass a gate that way. The list closes, the voyage goes on untouched, and a notice says how
+  far to back up before switching.
+- A hint from before a switch keeps those of its words that still fit. Others take the place of any
+  that a gate would stop, at no cost, and switching back brings back the first three.
+- An uncharted tunnel, or another day's, isn't in the list, so it can't be switched on the way.
+- A visit that names no tunnel keeps its bare address until Locks is switched, so until then a reload
+  chooses again by the rule above.
 - A hint frees a bumped boat, as it does a knocked one. While the boat is stuck, the letter that bumped
   stands in place of the gate's number.
 - The sign at the tunnel's mouth has the name alone, without "with locks".
