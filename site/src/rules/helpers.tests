@@ -48,12 +48,14 @@ pub fn sail_through(tunnel: Tunnel, keys: Str) -> Voyage {
   voyage
 }
 
-// Here < is Backspace and ! is Esc. A word that's refused stays as a draft.
+// Here < is Backspace, ! is Esc, and + and - switch Locks on and off. A word that's refused stays as
+// a draft, and a switch that's refused does nothing.
 pub fn press(edit voyage: Voyage, key: u8) {
   match key {
     ' ' => voyage.finish_word() catch _ {}
     '<' => voyage.back_up()
     '!' => voyage.drop_draft()
+    '+' | '-' => voyage.set_locks(key == '+') catch _ {}
     else => voyage.type_letter(key)
   }
 }

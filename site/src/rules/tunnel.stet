@@ -78,6 +78,14 @@ pub fn Tunnel.with_locks(self) -> Tunnel {
   Tunnel { columns, route: @route }
 }
 
+// The same tunnel, with no gates in it.
+pub fn Tunnel.without_locks(self) -> Tunnel {
+  claim result.route == @route
+  claim every at, column in result.columns { column == Column { ..@columns[at], gate: none } }
+
+  Tunnel { columns: @columns.map(column => Column { ..column, gate: none }), route: @route }
+}
+
 // A gate is due in each suitable column from the fifth on, unless one of the six before it has one.
 spec fn Tunnel.is_gate_due(self, built: [Column], at: Int) -> Bool {
   is_suitable = shape_of(@route.spelling()[at]) != :small

@@ -9,6 +9,9 @@ pub const knocks_to_sink = 5
 
 pub type Stage = under_way | jammed | arrived | sunk
 
+// A gate whose column the boat entered, while there were no locks, by a letter of another shape.
+pub data MissedGate { gate: Gate, column: Int }
+
 pub type Voyage {
   pub readonly tunnel: Tunnel,
   // The words that have been finished.
@@ -188,4 +191,35 @@ pub fn Voyage.drop_draft(edit self) {
   if @is_over() { return }
   @jammed = none
   @draft = ""
+}
+
+// Puts the gates in or takes them out, and the voyage carries on. It fails with the first gate that
+// the boat would be in or past without having opened it.
+pub fn Voyage.set_locks(edit self, has_locks: Bool) {
+  spec wanted = if has_locks { (old @tunnel).with_locks() } else { (old @tunnel).without_locks() }
+  claim succeeds == every at, letter in old @spelling() {
+    if wanted.columns.get(at)?.gate is some(gate) { shape_of(letter) == gate.opened_by }
+  }
+
+  claim if fails { identical(self, old self) } else { @tunnel == wanted }
+  claim has_locks or succeeds
+
+  // No letter is gained or lost, no knock is given back, and the voyage doesn't end or begin again.
+  claim @log == old @log and @draft == old @draft and @knocks == old @knocks
+  claim @is_over() == old @is_over()
+
+  // A bumped boat is freed when the gates go, and any other stays as it was.
+  claim @jammed == if not has_locks and old @bumped_gate() is not none { none } else { old @jammed }
+
+  tunnel = if has_locks { @tunnel.with_locks() } else { @tunnel.without_locks() }
+  for column, letter in @wake() {
+    gate = tunnel.column(column).gate else continue
+    if shape_of(letter) != gate.opened_by { fail MissedGate { gate, column } }
+  }
+
+  if @jammed is some(letter) and tunnel.column(@position()).admits(shape_of(letter)) {
+    @jammed = none
+  }
+
+  @tunnel = tunnel
 }

@@ -81,6 +81,36 @@ test "backing out of a gate shuts it again" {
   expect sail("a low b<e", has_locks: true).bumped_gate() == Gate.tall
 }
 
+test "a voyage that switches Locks is as if it had set out that way" {
+  keys = each("", "g<a low", "a low b", "a low bridge", "a low bridges", "a low g")
+  expect sail("{keys}+") == sail(keys, has_locks: true)
+  expect sail("{keys}-", has_locks: true) == sail(keys)
+  expect sail("{keys}+-+-") == sail(keys)
+}
+
+test "a bumped boat is freed when the gates go, and its letter isn't typed" {
+  expect sail("a low e-", has_locks: true) == sail("a low ")
+}
+
+test "locks can't be switched on in or past a gate that wasn't opened" {
+  keys = each("a low e", "a low end ", "a low ends g")
+  var voyage = sail(keys)
+  expect voyage.set_locks(true) fails MissedGate { gate: :tall, column: 4 }
+  expect voyage == sail(keys)
+}
+
+test "switching Locks off and on again is no way around a gate" {
+  expect sail("a low e-e+", has_locks: true) == sail("a low e")
+  expect sail("a low e-e<+e", has_locks: true).bumped_gate() == Gate.tall
+}
+
+test "the gate that's reported is the first that was missed" {
+  (keys, gate, column) =
+    each(("a swam on a swan", Gate.tall, 4), ("a swab on a swan", Gate.deep, 11))
+  var voyage = sail_through(carve_sketch("little fluffy", "############", "############"), keys)
+  expect voyage.set_locks(true) fails MissedGate { gate, column }
+}
+
 // Whole words are among the moves, since random letters would seldom spell one.
 table Move | keys: Str {
   a        | "a "
@@ -95,10 +125,18 @@ table Move | keys: Str {
   space    | " "
   back     | "<"
   escape   | "!"
+  lock     | "+"
+  unlock   | "-"
 }
 
 // README.md's rules, played out on one line of text.
-type Model { has_locks: Bool, line: Text = "", is_jammed: Bool = false, knocks: Int = 0 }
+type Model {
+  has_locks: Bool,
+  line: Text = "",
+  is_jammed: Bool = false,
+  was_knock: Bool = false,
+  knocks: Int = 0,
+}
 
 fn Model.letters(self) -> Text { @line.replace(" ", "") }
 
@@ -113,6 +151,8 @@ fn Model.press(edit self, key: u8) {
   if @stage() is :arrived | :sunk { return }
   match key {
     '!' => self = Model { ..self, line: @finished(), is_jammed: false }
+    '+' => if @letters().size <= 4 or "bdfhklt".has(@letters()[4]) { @has_locks = true }
+    '-' => self = Model { ..self, has_locks: false, is_jammed: @is_jammed and @was_knock }
     '<' if @is_jammed => @is_jammed = false
     '<' => @line.truncate(max(@line.size - 1, 0))
     _ if @is_jammed => {}
@@ -125,6 +165,7 @@ fn Model.press(edit self, key: u8) {
       is_knock = ("bdfhklt".has(key) and "..#..##.##".bytes.get(at) == '#')
         or ("gjpqy".has(key) and "##.#####.#".bytes.get(at) == '#')
       @is_jammed = is_knock or (@has_locks and at == 4 and not "bdfhklt".has(key))
+      @was_knock = is_knock
       if is_knock { @knocks += 1 }
       if not @is_jammed { @line.push(key) }
     }
