@@ -82,7 +82,7 @@ These are the choices made about locks:
 - The advice names a gate where it would name a prize. So it doesn't while it says to press Space or
   Backspace, except after a bump. A prize in the gate's own column isn't named.
 - Locks stay off if the boat is in or past a gate's column without a letter of its shape there, since no
-  boat may pass a gate that way. The list closes, the voyage goes on untouched, and a notice says how
+  boat may pass a gate that way. The list closes, the voyage goes on untouched, and the advice says how
   far to back up before switching.
 - A hint from before a switch keeps those of its words that still fit. Others take the place of any
   that a gate would stop, at no cost, and switching back brings back the first three.

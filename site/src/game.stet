@@ -1,10 +1,9 @@
 // The voyage in progress, and what each key does to it.
 import router
-import ./rules/advice { advise }
+import ./rules/advice { Refused, advise }
 import ./rules/course { Course }
 import ./rules/destination { uncharted_count }
 import ./rules/letters { Letter }
-import ./rules/phrase { Refusal }
 import ./rules/records { finish_of }
 import ./rules/score { score_of }
 import ./rules/voyage { Voyage }
@@ -19,8 +18,8 @@ tested claim @voyage.tunnel == @course.tunnel()
 // Counts the voyages that have been started, so that each gets a fresh scene.
 pub var launches = 0
 
-// Why the draft was turned down, until the next key changes it.
-var refusal: Refusal? = none
+// Why the draft or a switch of Locks was turned down, until the next key.
+var refusal: Refused? = none
 
 pub live score = score_of(@voyage)
 pub live best = saved.records.best(@course.id())
@@ -53,7 +52,25 @@ fn sail_to(next: Course) {
 }
 
 pub fn pick(next: Course) {
-  if next == @course and not @voyage.is_over() { take_focus() } else { sail_to(next) }
+  claim never uses Storage
+
+  if next.destination != @course.destination or @voyage.is_over() {
+    sail_to(next)
+  } else {
+    if next.has_locks != @course.has_locks { switch_locks(next.has_locks) }
+    take_focus()
+  }
+}
+
+// This is still the same launch, so the voyage keeps its hints and its scene.
+fn switch_locks(has_locks: Bool) {
+  @voyage.set_locks(has_locks) catch missed {
+    @refusal = :locks(missed)
+    return
+  }
+
+  @course.has_locks = has_locks
+  router.replace(@course.address())
 }
 
 pub fn sail_uncharted(has_locks: Bool) {
@@ -82,7 +99,8 @@ pub fn type_letter(letter: Letter) {
 
 pub fn finish_word() {
   if @voyage.is_over() { return }
-  @voyage.finish_word() catch reason { @refusal = reason }
+  @refusal = none
+  @voyage.finish_word() catch reason { @refusal = :word(reason) }
   if finish_of(@course, @voyage) is some(finish) { saved.note(finish) }
 }
 

@@ -1,14 +1,10 @@
 // Duckling Cut with locks has tall gates in columns 6, 25 and 34, and a deep one in 16, counting
 // from 1. app.tests has a sketch of its rock and prizes.
-import test_tabs { BrowserTab, css, wait }
-import ./player { advice, caption, diggers_words, gauges, open_game, type_keys, with_locks }
+import test_tabs { css, wait }
+import ./player { advice, caption, diggers_words, gauges, open_game, type_keys, undimmed_keys, with_locks }
 import ./rules/canal { Stop, inscription }
 
 with test_tabs
-
-fn undimmed_keys(tab: BrowserTab) -> Text {
-  tab.texts(css(".key[data-shape]:not(.blocked)")).sorted().join("")
-}
 
 test "a bump costs no hull, but rock in a gate's column does" {
   tab = open_game(address: with_locks)

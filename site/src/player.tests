@@ -39,6 +39,17 @@ pub fn type_keys(tab: BrowserTab, keys: Str) {
   }
 }
 
+// Opens Tunnels, flips Locks, and picks the tunnel that's marked as open.
+pub fn switch_locks(tab: BrowserTab) {
+  tab.click("Tunnels")
+  tab.click("Locks")
+  tab.click(css(".tunnels [aria-current]"))
+}
+
+pub fn undimmed_keys(tab: BrowserTab) -> Text {
+  tab.texts(css(".key[data-shape]:not(.blocked)")).sorted().join("")
+}
+
 // Lengths, lanterns, coins, hull and score.
 pub fn gauges(tab: BrowserTab) -> Text { tab.texts(css(".gauges dd")).join(" ") }
 

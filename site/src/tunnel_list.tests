@@ -236,12 +236,17 @@ test "the switch leaves the voyage alone until a tunnel is picked, and then its 
   tab.click("Tunnels")
   expect tab.count(css("[aria-current]")) == 1
   tab.click("Locks")
-  expect tab.is_checked("Locks") and tab.count(css("[aria-current]")) == 0
+  expect tab.is_checked("Locks") and tab.count(css("[aria-current]")) == 1
   tab.click("Close")
   expect gauges(tab) == "8/39 0/3 0/3 5/5 0" and caption(tab) == "Duckling Cut"
 
   tab.click("Tunnels")
   expect not tab.is_checked("Locks")
+  tab.click("Close")
+
+  // The letters so far wouldn't have opened the first gate.
+  tab.press("escape")
+  tab.click("Tunnels")
   tab.press_in("Locks", "space")
   tab.click(css("b", text: "1. Duckling Cut"))
   expect gauges(tab) == "0/39 0/3 0/3 5/5 0" and caption(tab) == "Duckling Cut with locks"
@@ -257,7 +262,7 @@ test "the switch leaves the voyage alone until a tunnel is picked, and then its 
   expect caption(tab) == "Miller’s Arch with locks" and tab.address() == "/?tunnel=miller&locks=on"
 }
 
-test "with locks, picking the open tunnel keeps the voyage, unless the switch is turned off" {
+test "with locks, picking the open tunnel keeps the voyage, even if the switch is turned off" {
   tab = open_game(address: with_locks)
   type_keys(tab, "annive")
   shown = tab.screen()
@@ -266,7 +271,7 @@ test "with locks, picking the open tunnel keeps the voyage, unless the switch is
   tab.click("Tunnels")
   tab.click("Locks")
   tab.click(css("b", text: "1. Duckling Cut"))
-  expect gauges(tab) == "0/39 0/3 0/3 5/5 0" and tab.address() == "/?tunnel=duckling"
+  expect gauges(tab) == "5/39 0/3 0/3 5/5 0" and tab.address() == "/?tunnel=duckling"
 }
 
 test "a tunnel off the canal opens as the switch is set" {

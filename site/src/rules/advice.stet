@@ -3,13 +3,15 @@ import ./dictionary
 import ./letters { shape_of }
 import ./lookout { fitting_words }
 import ./phrase { Refusal }
-import ./voyage { Voyage }
+import ./voyage { MissedGate, Voyage }
 
 pub type Tone = calm | ready | gentle | trouble
 pub data Advice { tone: Tone, text: Text }
 
-// `refusal` is why the draft has just been turned down, if it has.
-pub fn advise(voyage: Voyage, refusal: Refusal?) -> Advice {
+pub type Refused = word(Refusal) | locks(MissedGate)
+
+// `refusal` is what has just been turned down, if anything has.
+pub fn advise(voyage: Voyage, refusal: Refused?) -> Advice {
   if voyage.bumped_gate() is some(gate) {
     text = "Bump! The gate needs a {gate.opened_by.name} letter. Press Backspace."
     return Advice { tone: :gentle, text }
@@ -30,7 +32,8 @@ pub fn advise(voyage: Voyage, refusal: Refusal?) -> Advice {
   Advice { tone: :calm, text: "{opening} {next_landmarks(voyage)}" }
 }
 
-fn mishap(voyage: Voyage, refusal: Refusal?) -> Text? {
+fn mishap(voyage: Voyage, refusal: Refused?) -> Text? {
+  if refusal is some(:locks(missed)) { return why_locks_stay_off(missed) }
   if voyage.jammed is some(letter) {
     return if shape_of(letter) == :tall {
       "Clonk! The {Char(letter)} struck the roof. Press Backspace."
@@ -39,10 +42,17 @@ fn mishap(voyage: Voyage, refusal: Refusal?) -> Text? {
     }
   }
 
-  match try refusal {
+  some(:word(reason)) = refusal else return none
+  match reason {
     :not_listed => "“{voyage.draft}” isn’t in the word list."
     :already_used => "You’ve already used “{voyage.draft}” on this voyage."
   }
+}
+
+// Counts in lengths, as the gauge does, since the gate isn't drawn.
+fn why_locks_stay_off(missed: MissedGate) -> Text {
+  need = "the gate at length {missed.column + 1} needs a {missed.gate.opened_by.name} letter"
+  "Locks stay off: {need}. Back up to length {missed.column}, and switch again."
 }
 
 fn dead_end(voyage: Voyage) -> Text {

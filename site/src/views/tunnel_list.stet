@@ -64,7 +64,7 @@ pub view TunnelList(on.close) {
 view TunnelButton(course: Course, name: Str, on.pick) {
   <button
     class="plain"
-    aria-current={if course == game.course { "true" }}
+    aria-current={if course.destination == game.course.destination { "true" }}
     on.click={
       game.pick(course)
       on.pick()

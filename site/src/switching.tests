@@ -1,0 +1,182 @@
+// Switching Locks on the way. locks.tests says where the gates of Duckling Cut stand.
+import test_tabs { BrowserTab, css, wait }
+import ./player {
+  advice, caption, diggers_words, gauges, logbook, open_game, switch_locks, type_keys,
+  undimmed_keys, with_locks,
+}
+
+with test_tabs
+
+const without_locks = "/?tunnel=duckling"
+
+fn caption_at(tab: BrowserTab, address: Str) -> Text {
+  tab.visit(address)
+  caption(tab)
+}
+
+test "a voyage carries on when the gates go, and its result counts without locks" {
+  set_time_limit(240s)
+  tab = open_game(address: with_locks)
+  type_keys(tab, "a little grey du")
+  expect gauges(tab) == "13/39 1/3 1/3 5/5 72"
+  switch_locks(tab)
+  expect tab.count(css("dialog")) == 0 and tab.is_focused(css("#game"))
+  expect gauges(tab) == "13/39 1/3 1/3 5/5 72"
+    and logbook(tab) == ["a +1", "little +21", "grey +10"]
+  expect caption(tab) == "Duckling Cut" and tab.address() == without_locks
+  expect advice(tab) == "52 words fit. Make letter 5 deep for a coin."
+
+  type_keys(tab, "ck swims near some warm canoes on ")
+  expect tab.is_visible("Daylight! You scored 149.") and tab.count(css(".earned")) == 2
+  expect caption(tab) == "Duckling Cut ★★☆ Best 149"
+  wait(1s)
+  tab.click("Next tunnel")
+  expect caption(tab) == "Miller’s Arch" and tab.address() == "/?tunnel=miller"
+  expect caption_at(tab, with_locks) == "Duckling Cut with locks"
+}
+
+test "a bumped boat is freed when the gates go, without the letter that bumped" {
+  set_time_limit(120s)
+  tab = open_game(address: with_locks)
+  type_keys(tab, "anniversaries")
+  expect gauges(tab) == "5/39 0/3 0/3 5/5 0" and advice(tab).starts_with("Bump!")
+  switch_locks(tab)
+  expect gauges(tab) == "5/39 0/3 0/3 5/5 0" and undimmed_keys(tab) == "abcdefhiklmnorstuvwxz"
+  type_keys(tab, "ersaries ")
+  expect gauges(tab) == "13/39 0/3 0/3 5/5 91"
+}
+
+test "a voyage carries on when the gates come, and its result counts with locks" {
+  set_time_limit(240s)
+  tab = open_game()
+  type_keys(tab, "a little grey duck ")
+  switch_locks(tab)
+  expect gauges(tab) == "15/39 1/3 1/3 5/5 82"
+  expect caption(tab) == "Duckling Cut with locks" and tab.address() == with_locks
+  expect advice(tab) == "2,101 words fit. Make letter 1 deep for the gate."
+  expect undimmed_keys(tab) == "gjpqy"
+  type_keys(tab, "t")
+  expect advice(tab) == "Bump! The gate needs a deep letter. Press Backspace."
+
+  type_keys(tab, "<paddles under the low bridge ")
+  expect tab.is_visible("Daylight! You scored 238.") and tab.count(css(".earned")) == 3
+  wait(1s)
+  tab.click("Share")
+  lines = (tab.copied() else "").lines()
+  expect lines[1] == "Duckling Cut with locks: 238 ★★★" and lines[2].ends_with(with_locks)
+  tab.click("Sail it again")
+  expect caption(tab) == "Duckling Cut with locks ★★★ Best 238" and tab.address() == with_locks
+  expect caption_at(tab, without_locks) == "Duckling Cut"
+}
+
+test "switching gives back no knock or hint, and a knocked boat stays stuck" {
+  set_time_limit(240s)
+  tab = open_game(address: with_locks)
+  type_keys(tab, "b?b")
+  hinted = tab.texts(css(".hint b"))
+  expect hinted.size == 3
+  for _ in 0..3 {
+    switch_locks(tab)
+    expect gauges(tab) == "0/39 0/3 0/3 3/5 0" and advice(tab).starts_with("Clonk!")
+    expect tab.is_visible("Hint (2)") and tab.texts(css(".hint b")) == hinted
+  }
+
+  type_keys(tab, "<{diggers_words}")
+  expect tab.is_visible("Daylight! You scored 238.") and tab.count(css(".earned")) == 2
+}
+
+test "the open tunnel is marked with either setting, and picking another starts afresh" {
+  set_time_limit(120s)
+  tab = open_game()
+  type_keys(tab, "so ")
+  tab.click("Tunnels")
+  tab.click("Locks")
+  expect tab.texts(css("[aria-current] b")) == ["1. Duckling Cut"]
+  tab.click("Close")
+  expect gauges(tab) == "2/39 0/3 0/3 5/5 3" and caption(tab) == "Duckling Cut"
+  tab.click("Tunnels")
+  tab.click("Locks")
+  tab.click(css("b", text: "2. Miller’s Arch"))
+  expect gauges(tab) == "0/39 0/3 0/3 5/5 0" and caption(tab) == "Miller’s Arch with locks"
+}
+
+test "switching after an arrival or a wreck starts afresh" {
+  set_time_limit(240s)
+  tab = open_game()
+  type_keys(tab, diggers_words)
+  switch_locks(tab)
+  expect gauges(tab) == "0/39 0/3 0/3 5/5 0" and caption(tab) == "Duckling Cut with locks"
+  type_keys(tab, "b<".repeat(5))
+  expect tab.is_visible("Glug, glug, glug.")
+  switch_locks(tab)
+  expect gauges(tab) == "0/39 0/3 0/3 5/5 0" and caption(tab) == "Duckling Cut ★★★ Best 238"
+}
+
+test "today's tunnel can be switched again and again, and a reload keeps only the setting" {
+  set_time_limit(120s)
+  tab = open_game()
+  tab.click("Tunnels")
+  tab.click(css("b", text: "Today’s tunnel"))
+  type_keys(tab, "so ")
+  for _ in 0..3 { switch_locks(tab) }
+  title = caption(tab)
+  expect title.starts_with("Daily tunnel ") and title.ends_with(" with locks")
+  expect gauges(tab).starts_with("2/") and logbook(tab) == ["so +3"]
+  tab.reload()
+  expect gauges(tab).starts_with("0/") and caption(tab) == title
+}
+
+test "switching saves nothing, even a Space from the end, and shows each setting's best" {
+  set_time_limit(240s)
+  tab = open_game(address: without_locks)
+  bests = `{"bests":{"duckling":{"score":7,"stars":1},"locks/duckling":{"score":9,"stars":2}}}`
+  tab.store(:local, "records", bests)
+  type_keys(tab, diggers_words.trim())
+  switch_locks(tab)
+  expect caption(tab) == "Duckling Cut with locks ★★☆ Best 9"
+  switch_locks(tab)
+  expect caption(tab) == "Duckling Cut ★☆☆ Best 7"
+  expect advice(tab) == "Press Space to finish “bridge”." and tab.stored(:local, "records") == bests
+  expect caption_at(tab, with_locks) == "Duckling Cut with locks ★★☆ Best 9"
+}
+
+test "locks stay off past a gate that wasn't opened, until the boat backs up as it's told" {
+  set_time_limit(120s)
+  tab = open_game(address: with_locks)
+  type_keys(tab, "b<annive")
+  switch_locks(tab)
+  type_keys(tab, "ers")
+  switch_locks(tab)
+  expect advice(tab)
+    == "Locks stay off: the gate at length 6 needs a tall letter. Back up to length 5, and switch again."
+  expect gauges(tab) == "8/39 0/3 0/3 4/5 0"
+  expect caption(tab) == "Duckling Cut" and tab.address() == without_locks
+  expect tab.count(css("dialog")) == 0 and tab.is_focused(css("#game"))
+
+  type_keys(tab, "<<<")
+  switch_locks(tab)
+  expect gauges(tab) == "5/39 0/3 0/3 4/5 0" and caption(tab) == "Duckling Cut with locks"
+  expect advice(tab) == "No new word fits from here. Press Backspace."
+}
+
+test "the advice says why locks stay off until the next key, even to a boat that's stuck" {
+  set_time_limit(120s)
+  (keys, next_key) = each(("summer", " "), ("summer b", "<"))
+  tab = open_game()
+  type_keys(tab, keys)
+  switch_locks(tab)
+  expect advice(tab).starts_with("Locks stay off: ")
+  type_keys(tab, next_key)
+  expect advice(tab).ends_with(" words fit. Make letter 5 deep for a coin.")
+}
+
+test "an uncharted tunnel is dug afresh, even from an uncharted one" {
+  set_time_limit(120s)
+  tab = open_game(address: "/?tunnel=7")
+  type_keys(tab, "so ")
+  expect caption(tab) == "Uncharted no. 7"
+  tab.click("Tunnels")
+  tab.click("Locks")
+  tab.click("An uncharted tunnel")
+  expect gauges(tab).starts_with("0/") and caption(tab).ends_with(" with locks")
+}
