@@ -85,7 +85,7 @@ These are the choices made about locks:
   boat may pass a gate that way. The list closes, the voyage goes on untouched, and the advice says how
   far to back up before switching.
 - A hint from before a switch keeps those of its words that still fit. Others take the place of any
-  that a gate would stop, at no cost, and switching back brings back the first three.
+  that a gate would stop, at no cost, and switching back brings the old ones back.
 - An uncharted tunnel, or another day's, isn't in the list, so it can't be switched on the way.
 - A visit that names no tunnel keeps its bare address until Locks is switched, so until then a reload
   chooses again by the rule above.

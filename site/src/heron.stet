@@ -1,6 +1,6 @@
 // The heron gives a few hints on each voyage.
 import ./game
-import ./rules/lookout { suggest }
+import ./rules/lookout { refit, suggest }
 
 pub const hints_per_voyage = 3
 
@@ -12,7 +12,13 @@ var given: List<Hint> = []
 live this_voyage = @given.filter(hint => hint.launch == game.launches)
 
 pub live hints_left = hints_per_voyage - @this_voyage.size
-pub live words = @this_voyage.first_where(hint => hint.after == game.voyage.log.words)?.words
+
+// Locks may have been switched since the hint was given, so it's fitted to the tunnel as it is now.
+live here = game.voyage.before_draft()
+
+pub live words = @this_voyage
+  .first_where(hint => hint.after == @here.log.words)
+  .map(hint => refit(hint.words, @here))
 
 pub fn ask() {
   if @hints_left == 0 or @words is not none or game.voyage.is_over() { return }

@@ -1,5 +1,5 @@
 import test_tabs { css }
-import ./player { gauges, logbook, open_game, type_keys }
+import ./player { gauges, logbook, open_game, switch_locks, type_keys }
 
 with test_tabs
 
@@ -44,4 +44,27 @@ test "a hint frees a jammed boat, but doesn't mend it or raise a sunken one" {
   expect gauges(tab) == "2/39 0/3 0/3 4/5 3"
   type_keys(tab, "b<b<b<b?")
   expect tab.is_visible("Glug, glug, glug.") and tab.count(css(".hint b")) == 0
+}
+
+// With locks, the fourth letter after "so" has to be tall.
+test "a hint from before the gates came doesn't lead into one, and costs no more" {
+  set_time_limit(120s)
+  tab = open_game()
+  type_keys(tab, "so ?st")
+  expect tab.texts(css(".hint b")) == ["stain", "skis", "eh"]
+  switch_locks(tab)
+  expect tab.texts(css(".hint b")) == ["eh", "slate", "ill"] and tab.is_visible("Hint (2)")
+  switch_locks(tab)
+  expect tab.texts(css(".hint b")) == ["stain", "skis", "eh"] and tab.is_visible("Hint (2)")
+}
+
+test "a hint that the boat backs up to takes in the gates that have come since" {
+  set_time_limit(120s)
+  tab = open_game()
+  type_keys(tab, "so ?a ?i ?")
+  switch_locks(tab)
+  type_keys(tab, "<<<<")
+  expect tab.texts(css(".hint b")) == ["eh", "slate", "ill"] and tab.is_disabled("Hint (0)")
+  type_keys(tab, "slate ")
+  expect logbook(tab) == ["so +3", "slate +15"]
 }

@@ -68,6 +68,30 @@ pub fn suggest(voyage: Voyage) -> List<Text> {
   words
 }
 
+// Gates may have come since a hint was given. This keeps its words that still fit, and makes up the
+// number with new ones.
+pub fn refit(hint: [Text], voyage: Voyage) -> List<Text> {
+  claim every word in result { is_playable(voyage, word) }
+  claim every word in hint { result.has(word) == is_playable(voyage, word) }
+
+  // It's no second hint, and it's short of three words only if a new hint would add none.
+  claim result.size <= max(hint.size, 3)
+  claim result.size >= 3 or every word in suggest(voyage) { result.has(word) }
+  claim every word: Text {
+    result.count(it => it == word) <= max(hint.count(it => it == word), 1)
+  }
+
+  start = voyage.word_start()
+  var words =
+    hint.filter(word => clears(voyage.tunnel, word, start) and voyage.log.refusal(word) is none)
+  if words.size >= hint_size { return words }
+  for word in suggest(voyage) {
+    if words.size < hint_size and not words.has(word) { words.push(word) }
+  }
+
+  words
+}
+
 // Counts the prizes that a word would catch, and those that it would miss.
 fn prizes_passed(tunnel: Tunnel, word: Str, start: Size) -> (Int, Int) {
   var caught = 0, missed = 0

@@ -23,6 +23,19 @@ test "suggested words catch the prize ahead" {
   }
 }
 
+test "a hint keeps the words that open a gate, and gets others for those that don't" {
+  voyage = sail("a low ", has_locks: true)
+  expect refit(["to", "be", "do"], voyage) == ["to", "be", "do"]
+  expect refit(["so", "be", "do"], voyage) == ["be", "do", suggest(voyage)[0]]
+  expect refit(["so", "on", "is"], voyage) == suggest(voyage)
+}
+
+test "a word that a hint keeps isn't added to it again" {
+  voyage = sail("a low ", has_locks: true)
+  fresh = suggest(voyage)
+  expect refit(["so", fresh[1], "on"], voyage) == [fresh[1], fresh[0], fresh[2]]
+}
+
 type Pick = Int where 0 <= it < 3
 
 test "hints alone lead through any tunnel without a knock" (destination: Destination, pick: Pick) {

@@ -77,6 +77,13 @@ pub fn Voyage.word_start(self) -> Size {
   @log.letters().size
 }
 
+// A voyage that has sailed straight to where this one's draft begins, to look ahead from.
+pub fn Voyage.before_draft(self) -> Voyage {
+  claim result.tunnel == @tunnel and result.log == @log and result.draft == ""
+
+  Voyage { tunnel: @tunnel, log: @log }
+}
+
 // The place in the draft of the letter that would go in this column, counting from 1.
 pub fn Voyage.letter_number(self, column: Int) -> Int {
   claim result == @draft.size + 1 + (column - @spelling().size)
