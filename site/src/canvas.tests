@@ -1,6 +1,6 @@
 // Reads the picture back, pixel by pixel. app.tests has a sketch of the tunnel that these sail.
 import test_tabs { BrowserTab, TestColor, css, wait }
-import ./player { open_by_touch, open_game, small_phones, type_keys, with_locks }
+import ./player { open_by_touch, open_game, small_phones, switch_locks, type_keys, with_locks }
 import ./scene/motion { looking_ahead }
 import ./scene/world { Camera, deep_bed, left_of, middle_of, vault_top }
 
@@ -173,6 +173,17 @@ test "gates are drawn in their columns, open once they're passed, and shut on ba
   expect look_after("nor", 2, address: with_locks).gates(3, 15) == "..^.........v.."
   expect look_after("normal ", 5, address: with_locks).gates(3, 15) == "..o.........v.."
   expect look_after("normal <<", 4, address: with_locks).gates(3, 15) == "..^.........v.."
+}
+
+test "gates come and go as Locks is switched, and one that's behind the boat is open" {
+  set_time_limit(120s)
+  sight = look_after("a little grey", 10)
+  for (gates, arrows) in [("..o.........v..", ".v^^"), ("...............", "....")] {
+    switch_locks(sight.tab)
+    wait(500ms)
+    expect sight.gates(3, 15) == gates
+    expect [5, 15, 24, 33].map(column => sight.map_gate(column)).join("") == arrows
+  }
 }
 
 test "on a small phone, a gate's arrow, number and prize all show" {

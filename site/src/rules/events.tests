@@ -23,3 +23,8 @@ test "a bump is reported once, and not as a knock" {
   events = events_between(sail(before, has_locks: true), sail("{before}{then}", has_locks: true))
   expect events == List.filled(expected, VoyageEvent { what: :bumped, column: 4 })
 }
+
+test "switching Locks reports nothing" {
+  (before, then) = each(("a low b", "+"), ("a low g", "+"), ("+a low e", "-"), ("+a low g", "-"))
+  expect happenings(before, then).is_empty()
+}

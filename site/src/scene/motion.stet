@@ -12,6 +12,7 @@ pub data Motion {
   boat_x: F64 = middle_of(-1),
   camera_x: F64 = middle_of(-1),
   camera_share: F64 = looking_ahead,
+  gate_count: F64 = 0.0,
   // How many gates are open, with a fraction for one that's swinging.
   open_gates: F64 = 0.0,
   // Each of these goes from 0 to 1.
@@ -31,7 +32,13 @@ pub fn Motion.follow(edit self, voyage: Voyage, seconds: F64) {
   ease(edit @mast, one_if(shape == :tall), 20.0 * seconds)
   ease(edit @keel, one_if(shape == :deep), 20.0 * seconds)
   ease(edit @sinking, one_if(voyage.stage() == :sunk), 1.5 * seconds)
-  ease(edit @open_gates, gates_before(voyage.tunnel, voyage.position()), 7.0 * seconds)
+
+  // When Locks is switched on, the gates that the boat has reached appear open, and don't swing.
+  gates_reached = gates_before(voyage.tunnel, voyage.position())
+  gate_count = gates_before(voyage.tunnel, voyage.tunnel.length())
+  if gate_count != @gate_count { @open_gates = gates_reached }
+  @gate_count = gate_count
+  ease(edit @open_gates, gates_reached, 7.0 * seconds)
 
   // The boat lags behind a fast typist, and mustn't be seen to pass through rock meanwhile.
   passing = voyage.tunnel.column(column_at(@boat_x))

@@ -35,3 +35,11 @@ test "a gate swings open over several frames, and shuts when the boat backs out"
   motion.follow(backed_out, 1.0)
   expect motion.openness(opened.tunnel, 4) < 0.01
 }
+
+test "a gate that appears around the boat is open from the first frame" {
+  locked = sail("a low b+")
+  var motion = Motion {}
+  motion.follow(sail("a low b"), 100.0)
+  motion.follow(locked, 0.016)
+  expect motion.openness(locked.tunnel, 4) == 1.0
+}
