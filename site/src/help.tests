@@ -19,6 +19,12 @@ test "the help explains gates and bumps" {
   expect tab.has_text(css(".rules"), "only a bump")
 }
 
+test "the help says that Locks can be switched on the way" {
+  tab = open_game()
+  tab.click("How to play")
+  expect tab.has_text(css(".rules"), "Locks can be switched on the way")
+}
+
 test "the word list can be searched without moving the boat" {
   tab = open_game()
   tab.click("How to play")

@@ -43,6 +43,9 @@ pub view Help(on.close) {
       <li>
         "Switch on Locks in Tunnels to add gates. A tall gate ▲ opens for any tall letter, and a deep gate ▼ for any deep one. Another letter that clears the rock is only a bump: back off, at no cost to your hull or stars."
       </li>
+      <li>
+        "Locks can be switched on the way: flip the switch, and pick the marked tunnel to carry on. To add gates, your letters so far have to open any that you’ve reached."
+      </li>
     </ul>
     <WordFinder/>
   </Panel>
