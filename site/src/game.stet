@@ -57,20 +57,24 @@ pub fn pick(next: Course) {
   if next.destination != @course.destination or @voyage.is_over() {
     sail_to(next)
   } else {
-    if next.has_locks != @course.has_locks { switch_locks(next.has_locks) }
+    if next != @course and switch_locks(next.has_locks) { router.replace(next.address()) }
     take_focus()
   }
 }
 
-// This is still the same launch, so the voyage keeps its hints and its scene.
-fn switch_locks(has_locks: Bool) {
+// Returns false if the locks have to stay off.
+fn switch_locks(has_locks: Bool) -> Bool {
+  // No knock is given back, and no hint, since the heron counts those by launch.
+  claim @voyage.knocks == old @voyage.knocks and @launches == old @launches
+  claim @course == if result { Course { ..old @course, has_locks } } else { old @course }
+
   @voyage.set_locks(has_locks) catch missed {
     @refusal = :locks(missed)
-    return
+    return false
   }
 
   @course.has_locks = has_locks
-  router.replace(@course.address())
+  true
 }
 
 pub fn sail_uncharted(has_locks: Bool) {

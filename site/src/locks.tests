@@ -1,7 +1,9 @@
 // Duckling Cut with locks has tall gates in columns 6, 25 and 34, and a deep one in 16, counting
 // from 1. app.tests has a sketch of its rock and prizes.
 import test_tabs { css, wait }
-import ./player { advice, caption, diggers_words, gauges, open_game, type_keys, undimmed_keys, with_locks }
+import ./player {
+  advice, caption, diggers_words, gauges, open_game, type_keys, undimmed_keys, with_locks,
+}
 import ./rules/canal { Stop, inscription }
 
 with test_tabs

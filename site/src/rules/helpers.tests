@@ -48,8 +48,8 @@ pub fn sail_through(tunnel: Tunnel, keys: Str) -> Voyage {
   voyage
 }
 
-// Here < is Backspace, ! is Esc, and + and - switch Locks on and off. A word that's refused stays as
-// a draft, and a switch that's refused does nothing.
+// Here < is Backspace, ! is Esc, and + and - switch Locks on and off. A word that's refused stays
+// as a draft, and a switch that's refused does nothing.
 pub fn press(edit voyage: Voyage, key: u8) {
   match key {
     ' ' => voyage.finish_word() catch _ {}

@@ -215,8 +215,12 @@ pub fn Voyage.set_locks(edit self, has_locks: Bool) {
   claim @log == old @log and @draft == old @draft and @knocks == old @knocks
   claim @is_over() == old @is_over()
 
-  // A bumped boat is freed when the gates go, and any other stays as it was.
-  claim @jammed == if not has_locks and old @bumped_gate() is not none { none } else { old @jammed }
+  // A bumped boat is freed when its gate goes, and any other stays as it was.
+  claim if old @bumped_gate() is not none and @tunnel.column(@position()).gate is none {
+    @jammed is none
+  } else {
+    @jammed == old @jammed
+  }
 
   tunnel = if has_locks { @tunnel.with_locks() } else { @tunnel.without_locks() }
   for column, letter in @wake() {
