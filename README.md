@@ -105,6 +105,11 @@ These are the choices made about locks:
   and only rock or a gate can jam the boat.
 - **No boat is ever in or past a gate without a letter of its shape there,** and only rock costs hull
   or sinks the boat.
+- **Switching Locks keeps the words, the word being typed and the hull,** and can't end a voyage. It
+  frees a bumped boat whose gate goes, and no other. It's refused just when a letter so far wouldn't
+  open its column's gate, and then the voyage doesn't change. It doesn't start the new voyage that
+  hints are counted by, and picking a tunnel writes nothing to storage. Which picks carry on, and the
+  count of hints itself, are only tested.
 - **Gates stand just where the rule above puts them,** and adding them changes no rock, prize or word.
   A tunnel without locks has none. With locks, there's at least one if the sentence has a tall or deep
   letter after its fifth. That every sentence has such a letter is only tested.
@@ -121,6 +126,8 @@ These are the choices made about locks:
 - Each hinted word is listed and new, and passes the rock and the gates when it follows the finished
   words. A hint has three different words if that many fit. The words that are counted as fitting are
   just the listed, new ones that begin with what's been typed and pass the rock and the gates.
+- After a switch, a hint still has only such words, and keeps each of its old ones that's among them. It
+  never grows past three words or repeats one, and is short only if a new hint would add nothing.
 - Each number that's written over the columns ahead is the place of that column's letter in the word.
 - An id leads back to its own destination, and no two destinations share an id or a seed.
 - **A result with locks never changes a best without, nor the reverse.** The two are filed under
@@ -152,7 +159,8 @@ These are the choices made about locks:
 - That each of those has a gate with locks, and that its gates stay put. For other days, a test checks
   that each verb that their sentences draw on has a tall or deep letter.
 - The Locks switch, reading it from the address, which tunnel comes first or next, and that the setting
-  reaches the tunnel that's sailed.
+  reaches the tunnel that's sailed. That the name, address, best, canvas, keys, hint and advice follow a
+  switch on the way, and that the gate which the advice names on a refusal is the first that was missed.
 - The making of plurals and tenses, and the advice.
 - Which of the fitting words a hint picks, when it shows, and that a voyage has three.
 - The keys, dialogs, links and saved records, including two tabs that sail at once. After each event,

@@ -1,3 +1,4 @@
+import ./destination { Destination }
 import ./helpers { carve_sketch, press, sail, sail_through }
 import ./phrase { Refusal }
 
@@ -109,6 +110,19 @@ test "the gate that's reported is the first that was missed" {
     each(("a swam on a swan", Gate.tall, 4), ("a swab on a swan", Gate.deep, 11))
   var voyage = sail_through(carve_sketch("little fluffy", "############", "############"), keys)
   expect voyage.set_locks(true) fails MissedGate { gate, column }
+}
+
+test "the diggers can switch Locks before each key, in any tunnel" (destination: Destination) {
+  tunnel = destination.tunnel()
+  var voyage = Voyage(tunnel)
+  for i, key in "{tunnel.route.words.join(" ")} ".bytes {
+    has_locks = i % 2 == 0
+    voyage.set_locks(has_locks)
+    expect voyage.tunnel == if has_locks { tunnel.with_locks() } else { tunnel }
+    press(edit voyage, key)
+  }
+
+  expect voyage.stage() == :arrived and voyage.knocks == 0
 }
 
 // Whole words are among the moves, since random letters would seldom spell one.
