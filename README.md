@@ -95,62 +95,67 @@ These are the choices made about locks:
 
 ## What's proved
 
+The proofs are mostly about the rules, and not the page. The next section says what they leave out.
+
 - **Each letter takes exactly one column.** While the boat is under way, a letter that clears the rock
-  and opens any gate moves it one column. One that hits rock leaves it in place and costs one knock.
-  Any other is a bump, which jams the boat and changes nothing else. Finishing a word doesn't move it.
-- **So does going back.** Backspace takes off just the last letter. If it frees a jam or reopens a word
-  instead, the boat stays where it is. Esc goes back to the start of the word. Neither undoes a knock.
+  and opens any gate moves it one column. One that hits rock leaves it stuck and costs one knock. Any
+  other is a bump, which leaves it stuck and changes nothing else. Finishing a word doesn't move it.
+- **So does going back.** Backspace takes off just the last letter. If it frees a stuck boat or reopens
+  a word instead, the boat doesn't move. Esc goes back to the start of the word. Neither undoes a knock.
 - **A collision depends only on the letter's height and depth,** which are those in the table above,
   and on the column that it enters. No letter of a voyage is ever in a column that it doesn't fit,
-  and only rock or a gate can jam the boat.
+  and only rock or a gate can leave the boat stuck.
 - **No boat is ever in or past a gate without a letter of its shape there,** and only rock costs hull
   or sinks the boat.
 - **Switching Locks keeps the words, the word being typed and the hull,** and can't end a voyage. It
   frees a bumped boat whose gate goes, and no other. It's refused just when a letter so far wouldn't
-  open its column's gate, and then the voyage doesn't change. It doesn't start the new voyage that
-  hints are counted by, and picking a tunnel writes nothing to storage. Which picks carry on, and the
-  count of hints itself, are only tested.
-- **Gates stand just where the rule above puts them,** and adding them changes no rock, prize or word.
-  A tunnel without locks has none. With locks, there's at least one if the sentence has a tall or deep
-  letter after its fifth. That every sentence has such a letter is only tested.
+  open its column's gate, and then the voyage doesn't change. That it gives no hint back is only tested.
+- **Adding gates puts them just where "Where gates stand" says,** and changes no rock, prize or word. It
+  adds at least one if the sentence has a tall or deep letter after its fifth letter. That every
+  sentence has one is only tested. A tunnel without locks has no gates.
 - **Every tunnel is carved around a sequence of words.** They're all listed and different. They fill
   the tunnel exactly, fit every column, open every gate and catch every prize. Sailed without a knock,
   they earn three stars and the score to beat.
-- **No word is in a voyage twice.** A word is accepted just when it's listed and new. It counts as
-  unlisted, or as already used, just when it is.
-- A boat has arrived just when its finished words reach the end, and has sunk just at its fifth knock.
-  After that, no letter, Space, Backspace or Esc changes the voyage.
-- The score is the points of the finished words' letters inside the tunnel, plus 15 for each lantern
+- **No word is in a voyage twice.** A word is accepted just when it's listed and not yet used. The
+  reason that's given for refusing one is only tested.
+- **A voyage ends just when its finished words reach the end, or at its fifth knock.** After that, no
+  letter, Space, Backspace or Esc changes it.
+- **The score** is the points of the finished words' letters inside the tunnel, plus 15 for each lantern
   with a tall letter in its column, and 25 for each coin with a deep one. Each star is earned just as
   described above, and only on arrival.
-- Each hinted word is listed and new, and passes the rock and the gates when it follows the finished
-  words. A hint has three different words if that many fit. The words that are counted as fitting are
-  just the listed, new ones that begin with what's been typed and pass the rock and the gates.
-- After a switch, a hint still has only such words, and keeps each of its old ones that's among them. It
-  never grows past three words or repeats one, and is short only if a new hint would add nothing.
-- Each number that's written over the columns ahead is the place of that column's letter in the word.
-- An id leads back to its own destination, and no two destinations share an id or a seed.
+- **Each hinted word can be played** after the finished words: it's listed and not yet used, and passes
+  the rock and the gates. A new hint has three different words if that many fit.
+- **So can each one after Locks is switched.** Of the words that the hint had when it was asked for, it
+  keeps all that still fit. It's filled up to three different words, if that many fit.
+- **The count of words that fit is exact.** It's of the words that can be played and begin with what's
+  been typed.
+- **Each number over a column ahead** is the place that the column's letter would have in the word.
+- **Each tunnel has an id of its own,** which leads back to it. Links and bests name it by that id.
 - **A result with locks never changes a best without, nor the reverse.** The two are filed under
-  different ids, and a best only changes by a result with its id. The id without locks is the old one.
-  That the page files a result under the setting that was sailed is only tested.
-- Only a voyage that has arrived has a result to save, which is its own score and stars. Code outside
-  rules/records.stet that builds a result in another way doesn't compile, unless it reads one from JSON.
-- Noting a result never lowers a best score or its stars, or changes another tunnel's. When saved
-  results are added up, each tunnel gets its highest score and its most stars, and one with no result
-  gets none.
-- The game's own code writes to local storage only on finishing a word or switching the sound, and only
-  saved.stet may write stored files.
+  different ids, and the one without locks is the tunnel's own id, as it was before there were locks.
+- **Only an arrival makes a result,** which is that voyage's own score and stars. No other code can
+  make one, except by reading it from JSON.
+- **A tunnel's best is the highest score and the most stars of its results.** Adding a result never
+  lowers either, or changes another tunnel's. A tunnel with no result has no best.
+- **Switching Locks saves nothing,** and nor does picking a named or daily tunnel. The game's own code
+  writes to local storage only on finishing a word or switching the sound, and only saved.stet may
+  write the files that results are kept in.
 
 ## Where the proofs stop
 
+- Nothing proves that a key or a pick reaches its rule and does nothing else, or that the answer is
+  shown. So it's only tested that picking the open tunnel carries the voyage on, that a tunnel opened
+  with locks gets its gates, and that a link opens the right tunnel.
+- Nor is it proved that a result is saved, that it's filed under the tunnel and setting that were
+  sailed, or that it's never erased.
 - "Listed" means that the lookup finds the word. It's proved that the list is made in order, and that
   on a list in order the lookup finds just what's there. The built list is too large for the prover,
   so a test checks its order.
-- The claims are about calls that return. Digging a tunnel checks its sentence on every call, and a
-  bad one would panic. Tests cover the twelve sentences, and every word that the others draw on.
-- Different seeds aren't proved to give different tunnels, and a tunnel isn't proved to have any rock
-  or prizes.
-- The claims don't say that a key reaches its rule, or that the answer is shown or saved.
+- The proofs don't rule out a crash. Each time that a tunnel is dug, its words are checked to be listed
+  and different, and bad ones would stop it opening. Tests cover the twelve named tunnels' sentences,
+  and every word that the others draw on.
+- No two tunnels are dug from the same random seed, but they aren't proved to differ. A tunnel isn't
+  proved to have any rock or prizes.
 
 ## What's only tested
 
