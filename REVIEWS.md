@@ -42,3 +42,42 @@ or gaps.
    key finishes a word.
 6. **Holding Esc to close a dialog also drops the word being typed,** once the key repeats. Type
    "so me", open How to play, and hold Esc: the boat goes back from 4/39 to 2/39.
+
+## 2027-01-08, at 48e2cf7
+
+**One bug found.** I looked where the review above didn't, with the built page in Chromium, and tried:
+
+- Overlapping taps and keys, a long press, bursts of Enter at an ending, and a whole voyage typed at
+  once on a processor slowed ten times.
+- All 24 voyages along the canal by Next tunnel, Share's text, and Today's tunnel in three time zones,
+  each with three locales.
+- Bests saved by two older builds, an old tab beside a new one, a new build arriving in mid-voyage, and
+  a site served by plain HTTP. No best or voyage was lost.
+- The notes that are played, with the sound on and off and after ten restarts, and the names that a
+  screen reader is given.
+- Eighteen window sizes with a mouse, large text, forced colors and reduced motion. At 512x300 and
+  below, the keys and an ending's buttons have to be scrolled to.
+- Reading the four word lists for stems that would get a wrong ending. I found none.
+
+Touch was Chromium's emulation of it. I didn't try a real phone, another browser or a screen reader,
+or listen to the sound.
+
+### Bugs
+
+1. **When two taps on the screen's keyboard overlap, both keys are lost, which can cost a knock.** That
+   happens in typing with two thumbs, whenever one lands before the other has lifted.
+   - **Input:** On a touch screen of 390x750 or 740x360, open `?tunnel=duckling`, and tap a, Space and l.
+     Touch i, touch t with a second finger, and 20 ms later lift the first finger, and then the second.
+     Tap t, l and e.
+   - **Right answer:** "little" is typed, at 7/39 with a lantern and a hull of 5/5. SPEC.md says that each
+     letter moves the boat one length, and README.md that either keyboard will do. That's what the same
+     taps give if they don't overlap, and what the same overlap gives on a real keyboard.
+   - **What it did:** Neither i nor t was typed, and nothing said so. The next t went into their column:
+     "Clonk! The t struck the roof", at 2/39 with a hull of 4/5. So a word that fits cost the star for no
+     knocks. Space is lost in the same way, and no key works while a finger rests on the canvas.
+
+### For the owner to decide
+
+1. **"?" does nothing if it's typed with Ctrl and Alt held,** which is how a browser may report AltGr on
+   a layout that needs it for "?". The Hint key on the screen still works, but Tab doesn't reach it.
+   Should "?" ask for a hint whatever is held? I sent those keys, and didn't try such a layout.
