@@ -1,18 +1,12 @@
 // A player sees the tunnel and every key at the same time. canvas.tests reads the tunnel back.
 import test_tabs { BoundingBox, BrowserTab, css }
-import ./player { advice, diggers_words, gauges, open_by_touch, small_phones, type_keys }
+import ./player { advice, diggers_words, gauges, open_by_touch, small_phones, tap_out, type_keys }
 
 with test_tabs
 
 const frame = "h1, hgroup p, .gauges div, .tools button, canvas"
 const under_way = "{frame}, .hint, .advice, .key"
 const at_ending = "{frame}, .awards li, .ending :is(h2, button)"
-
-fn tap_out(tab: BrowserTab, keys: Str) {
-  for key in keys.chars {
-    tab.tap(if key == ' ' { "Space" } else { "{key}" })
-  }
-}
 
 // Each of the parts is wholly on a screen of this size, and clear of the others.
 fn expect_in_view(tab: BrowserTab, parts: Str, width: Int, height: Int) {

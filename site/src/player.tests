@@ -39,6 +39,20 @@ pub fn type_keys(tab: BrowserTab, keys: Str) {
   }
 }
 
+// A key on the screen, where < is Backspace and ? is Hint.
+pub fn screen_key(key: Char) -> Text {
+  match key {
+    ' ' => "Space"
+    '<' => "Backspace"
+    '?' => css(".key", showing: "Hint")
+    else => "{key}"
+  }
+}
+
+pub fn tap_out(tab: BrowserTab, keys: Str) {
+  for key in keys.chars { tab.tap(screen_key(key)) }
+}
+
 // Opens Tunnels, flips Locks, and picks the tunnel that's marked as open.
 pub fn switch_locks(tab: BrowserTab) {
   tab.click("Tunnels")
