@@ -33,6 +33,11 @@ doing it without a knock, and one for catching every lantern and coin.
 These are the choices made where SPEC.md is silent:
 
 - A space takes no column. A capital counts as its small letter, and the dots on i and j don't count.
+- The same keys in the same order give the same voyage on either keyboard. Each tap on the screen's
+  counts once, in the order that the fingers landed, whichever lifts first and wherever others rest.
+- A tap counts when its finger lifts. One that slides over 15 pixels, scrolls or pinches types nothing.
+  A finger that stays on a key counts 0.3 seconds after a later one lifts, or at once before a click or
+  a real key. After that it can't scroll the page.
 - A letter that hits rock is a knock. The boat is stuck until you back off, and five knocks sink it.
 - A word that you back out of is no longer part of the voyage. Its points and prizes go, and it can
   be used again. Knocks and hints aren't given back.
@@ -130,6 +135,8 @@ The proofs are mostly about the rules, and not the page. The next section says w
 - **The count of words that fit is exact.** It's of the words that can be played and begin with what's
   been typed.
 - **Each number over a column ahead** is the place that the column's letter would have in the word.
+- **Taps leave their queue once each, in the order that they joined it,** and cancelling one finger
+  drops no other's. That the queue hears each finger, and tells a tap from a swipe, is only tested.
 - **Each tunnel has an id of its own,** which leads back to it. Links and bests name it by that id.
 - **A result with locks never changes a best without, nor the reverse.** The two are filed under
   different ids, and the one without locks is the tunnel's own id, as it was before there were locks.
@@ -170,6 +177,8 @@ The proofs are mostly about the rules, and not the page. The next section says w
 - Which of the fitting words a hint picks, when it shows, and that a voyage has three.
 - The keys, dialogs, links and saved records, including two tabs that sail at once. After each event,
   page tests check that the tunnel being sailed, gates and all, is the one whose id would be saved.
+- That overlapping taps sail as the real keys do, in all 15 ways that three can overlap, and that a swipe
+  or a pinch types nothing. Touch was Chromium's emulation of it, and not a real phone.
 - That a result outlasts another tab's save, or the loss of local storage. Each has a file of its own.
   A visit picks its first tunnel before those load, so after such a loss it may open one that's
   finished, until the next arrival.

@@ -2,8 +2,10 @@
 import ./game
 import ./heron
 import ./rules/letters { letter_for_key }
+import ./screen_keys
 
 pub fn press(event: KeyEvent) {
+  screen_keys.catch_up()
   if not steer(event) { return }
   event.prevent_default()
   game.take_focus()

@@ -1,8 +1,11 @@
 // The controls under the canvas. The keyboard is also the published chart of the letters' shapes.
+import browser
 import icons { Icon }
 import ../game
 import ../heron
 import ../rules/letters { Shape, shape_of }
+import ../rules/taps { ScreenKey }
+import ../screen_keys
 
 pub view Helm() {
   <p class="advice {game.advice.tone.name}" role="status">{game.advice.text}</p>
@@ -22,20 +25,20 @@ pub view ShapeLetters(shape: Shape) {
 }
 
 view Keyboard() {
-  <div class="keyboard" role="group" aria-label="Keyboard">
+  <div class="keyboard" role="group" aria-label="Keyboard" on.mount={screen_keys.follow_fingers(element)}>
     <div><LetterKeys letters="qwertyuiop"/></div>
     <div><LetterKeys letters="asdfghjkl"/></div>
     <div>
       <LetterKeys letters="zxcvbnm"/>
-      <Key class="broad" aria-label="Backspace" on.press={game.back_up()}>
+      <Key class="broad" aria-label="Backspace" which={:backspace}>
         <Icon name={icons.delete}/>
       </Key>
     </div>
     <div>
-      <Key class="broad" disabled={heron.hints_left == 0} on.press={heron.ask()}>
+      <Key class="broad" disabled={heron.hints_left == 0} which={:hint}>
         "Hint ({heron.hints_left})"
       </Key>
-      <Key class="space" on.press={game.finish_word()}>"Space"</Key>
+      <Key class="space" which={:space}>"Space"</Key>
     </div>
   </div>
 }
@@ -48,7 +51,7 @@ view LetterKeys(letters: Str) {
     <Key
       data-shape={shape.name}
       class.blocked={not next_column.admits(shape)}
-      on.press={game.type_letter(letter)}
+      which={:letter(letter)}
     >
       "{Char(letter)}"
     </Key>
@@ -56,15 +59,13 @@ view LetterKeys(letters: Str) {
 }
 
 // Keys are left out of the tab order, since anyone who has a Tab key has the real ones.
-view Key(children: view(), on.press, ...button) {
+view Key(which: ScreenKey, children: view(), ...button) {
   <button
     ...
     class="key"
     tabindex="-1"
-    on.click={
-      game.take_focus()
-      on.press()
-    }
+    on.mount={screen_keys.hear_landings(element, which)}
+    on.click={screen_keys.click(which)}
   >
     children()
   </button>
