@@ -1,4 +1,5 @@
 // Switching Locks on the way. locks.tests says where the gates of Duckling Cut stand.
+import clock { FakeClock }
 import test_tabs { BrowserTab, css, wait }
 import ./player {
   advice, caption, diggers_words, gauges, logbook, open_game, switch_locks, type_keys,
@@ -179,4 +180,77 @@ test "an uncharted tunnel is dug afresh, even from an uncharted one" {
   tab.click("Locks")
   tab.click("An uncharted tunnel")
   expect gauges(tab).starts_with("0/") and caption(tab).ends_with(" with locks")
+}
+
+// The names under "Off the canal" in the open list, and those of any marked tunnels.
+fn entries(tab: BrowserTab) -> (List<Text>, List<Text>) {
+  (tab.texts(css("h3 + .tunnels b")), tab.texts(css(".tunnels [aria-current] b")))
+}
+
+const usual_entries: List<Text> = ["Today’s tunnel", "An uncharted tunnel"]
+
+test "an uncharted tunnel is in the list while it's open, and can be switched on the way" {
+  set_time_limit(240s)
+  tab = open_game(address: "/?tunnel=1&locks=on")
+  type_keys(tab, "brave sailors ")
+  expect gauges(tab).starts_with("12/74 ") and gauges(tab).ends_with(" 58")
+  before = gauges(tab)
+  tab.click("Tunnels")
+  expect entries(tab)
+    == (["Today’s tunnel", "Uncharted no. 1", "An uncharted tunnel"], ["Uncharted no. 1"])
+  tab.click("Close")
+  switch_locks(tab)
+  expect gauges(tab) == before
+  expect caption(tab) == "Uncharted no. 1" and tab.address() == "/?tunnel=1"
+
+  type_keys(tab, "argued under mighty ruins although young geese danced near empty lagoons ")
+  expect tab.is_visible("Daylight! You scored 480.") and tab.count(css(".earned")) == 3
+  tab.click("Tunnels")
+  expect tab.texts(css("[aria-current] small")) == ["★★★ Best 480"]
+  expect tab.count(css("[aria-current] rect")) == 74
+  tab.click("Locks")
+  expect tab.texts(css("[aria-current] small")) == ["☆☆☆"]
+  expect tab.count(css("[aria-current] .gate")) > 0
+  tab.click(css("b", text: "Uncharted no. 1"))
+  expect gauges(tab).starts_with("0/74 ") and caption(tab) == "Uncharted no. 1 with locks"
+
+  tab.click("Tunnels")
+  tab.click(css("b", text: "1. Duckling Cut"))
+  tab.click("Tunnels")
+  expect entries(tab) == (usual_entries, ["1. Duckling Cut"])
+}
+
+test "locks stay off past an unopened gate in an uncharted tunnel too" {
+  set_time_limit(120s)
+  tab = open_game(address: "/?tunnel=1")
+  type_keys(tab, "anniversaries ")
+  switch_locks(tab)
+  expect gauges(tab).starts_with("13/74 ") and gauges(tab).ends_with(" 91")
+  expect caption(tab) == "Uncharted no. 1" and tab.address() == "/?tunnel=1"
+  expect advice(tab)
+    == "Locks stay off: the gate at length 9 needs a tall letter. Back up to length 8, and switch again."
+}
+
+// This is 23:59 UTC on 2027-01-08.
+const near_midnight = 1_799_452_740_000
+
+test "today's tunnel stays in the list after midnight"
+    with Clock = FakeClock { ms: near_midnight } {
+  set_time_limit(120s)
+  tab = open_game()
+  tab.click("Tunnels")
+  tab.click(css("b", text: "Today’s tunnel"))
+  type_keys(tab, "so ")
+  tab.click("Tunnels")
+  expect entries(tab) == (usual_entries, ["Today’s tunnel"])
+  tab.click("Close")
+
+  wait(61s)
+  tab.click("Tunnels")
+  day = "Daily tunnel 2027-01-08"
+  expect entries(tab) == (["Today’s tunnel", day, "An uncharted tunnel"], [day])
+  tab.click("Close")
+  switch_locks(tab)
+  expect gauges(tab).starts_with("2/69 ") and gauges(tab).ends_with(" 3")
+  expect tab.address() == "/?tunnel=2027-01-08&locks=on"
 }
