@@ -254,3 +254,20 @@ test "today's tunnel stays in the list after midnight"
   expect gauges(tab).starts_with("2/69 ") and gauges(tab).ends_with(" 3")
   expect tab.address() == "/?tunnel=2027-01-08&locks=on"
 }
+
+// A test's clock starts on 2027-03-01.
+test "any kind of tunnel is marked once, and picking it with either setting keeps the voyage" {
+  set_time_limit(240s)
+  id = each("dark", "99999", "2027-02-28", "2027-03-01", "2027-03-02", "0000-01-01")
+  tab = open_game(address: "/?tunnel={id}")
+  type_keys(tab, "so a")
+  shown = tab.screen()
+  tab.click("Tunnels")
+  expect tab.count(css("[aria-current]")) == 1
+  tab.click(css("[aria-current]"))
+  expect tab.screen() == shown
+  switch_locks(tab)
+  expect gauges(tab).starts_with("3/") and tab.address() == "/?tunnel={id}&locks=on"
+  switch_locks(tab)
+  expect tab.screen() == shown
+}

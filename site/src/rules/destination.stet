@@ -68,6 +68,18 @@ fn Destination.seed(self) -> Int {
   }
 }
 
+// What the list of tunnels has after the named ones.
+pub fn off_the_canal(open: Destination, today: Date?) -> List<Destination> {
+  // The list always has the open tunnel, once.
+  claim result.count(it => it == open) == if open is :canal(_) { 0 } else { 1 }
+  claim if today is some(date) { result.count(it => it == :daily(date)) == 1 }
+  claim every other in result { other == open or (other is :daily(date) and date == today) }
+
+  var listed = List<Destination>()
+  if today is some(date) { listed.push(:daily(date)) }
+  listed
+}
+
 // A link opens the destination that it was made for.
 pub proof fn id_leads_back(destination: Destination) {
   claim Destination.from_id(destination.id()) == destination

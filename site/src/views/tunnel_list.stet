@@ -4,6 +4,7 @@ import locale
 import ../game
 import ../rules/canal { Stop }
 import ../rules/course { Course }
+import ../rules/destination { off_the_canal }
 import ../rules/records { star_row }
 import ../saved
 import ./best { StarsAndScore }
@@ -38,10 +39,11 @@ pub view TunnelList(on.close) {
     </div>
     <h3>"Off the canal"</h3>
     <div class="tunnels">
-      if @today is some(date) {
+      for destination in off_the_canal(game.course.destination, @today) key destination.id() {
+        is_today = destination is :daily(date) and date == @today
         <TunnelButton
-          course={Course { destination: :daily(date), has_locks: @has_locks }}
-          name="Today’s tunnel"
+          course={Course { destination, has_locks: @has_locks }}
+          name={if is_today { "Today’s tunnel" } else { destination.title() }}
           on.pick={on.close()}
         />
       }
