@@ -49,6 +49,8 @@ These are the choices made where SPEC.md is silent:
 - A tunnel needn't have both prizes. Of the uncharted ones, 143 have no lantern, and five have no coin.
 - Start over, picking another tunnel and a reload all start afresh without asking. Picking the tunnel
   that you're in closes the list and carries on, unless the voyage is over.
+- The list always has the open tunnel, once, and marked. An uncharted one, or another day's, follows
+  Today's tunnel under "Off the canal" while it's open. "An uncharted tunnel" always digs a new one.
 - Only an arrival saves a result. The browser keeps your best score and most stars for each tunnel,
   and the open tunnel's show by its name. A tunnel with no result shows neither.
 - On a short screen the legend gives way, and so does the logbook at an ending. A phone on its side has
@@ -91,7 +93,6 @@ These are the choices made about locks:
   far to back up before switching.
 - A hint from before a switch keeps those of its words that still fit. Others take the place of any
   that a gate would stop, at no cost, and switching back brings the old ones back.
-- An uncharted tunnel, or another day's, isn't in the list, so it can't be switched on the way.
 - A visit that names no tunnel keeps its bare address until Locks is switched, so until then a reload
   chooses again by the rule above.
 - A hint frees a bumped boat, as it does a knocked one. While the boat is stuck, the letter that bumped
@@ -138,6 +139,8 @@ The proofs are mostly about the rules, and not the page. The next section says w
 - **Taps leave their queue once each, in the order that they joined it,** and cancelling one finger
   drops no other's. That the queue hears each finger, and tells a tap from a swipe, is only tested.
 - **Each tunnel has an id of its own,** which leads back to it. Links and bests name it by that id.
+- **The entries off the canal have the open tunnel once,** unless it's a named one, and today's once, and
+  no other. That they're drawn, and the right one marked, is only tested.
 - **A result with locks never changes a best without, nor the reverse.** The two are filed under
   different ids, and the one without locks is the tunnel's own id, as it was before there were locks.
 - **Only an arrival makes a result,** which is that voyage's own score and stars. No other code can

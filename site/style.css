@@ -270,6 +270,7 @@ hgroup, .tools { flex: 1 1 0 }
 
 .tunnels button:hover { border-color: var(--faint) }
 .tunnels button[aria-current] { border-color: var(--tall) }
+.tunnels b { text-wrap: balance }
 .tunnels small { color: var(--faint) }
 .stars { color: var(--tall); font-size: 1rem }
 

@@ -77,6 +77,7 @@ pub fn off_the_canal(open: Destination, today: Date?) -> List<Destination> {
 
   var listed = List<Destination>()
   if today is some(date) { listed.push(:daily(date)) }
+  if open is not :canal(_) and not listed.has(open) { listed.push(open) }
   listed
 }
 
