@@ -20,9 +20,13 @@ test "the gauges and the logbook follow what's typed" {
 }
 
 test "long plain words are accepted" {
+  set_time_limit(120s)
   tab = open_game()
   type_keys(tab, "consciousness ascender ")
   expect gauges(tab) == "21/39 0/3 0/3 5/5 127"
+  tab.click("Start over")
+  type_keys(tab, "unanimous ")
+  expect gauges(tab) == "9/39 0/3 0/3 5/5 45"
 }
 
 test "Enter finishes a word, Escape drops one, and capitals count" {

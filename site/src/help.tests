@@ -40,12 +40,12 @@ test "the word list can be searched without moving the boat" {
 test "the search finds a word's proper spelling, and no other" {
   tab = open_game()
   tab.click("How to play")
-  for word in ["panicking", "picnicked", "mimicking", "thirteenth"] {
+  for word in ["panicking", "picnicked", "mimicking", "thirteenth", "tunnelling", "canceling"] {
     tab.type(css("input"), word)
     expect tab.texts(css(".matches"))[0].cut(',').0 == word
   }
 
-  for word in ["panicing", "picniced", "rereaded"] {
+  for word in ["panicing", "picniced", "rereaded", "compeled", "sailled"] {
     tab.type(css("input"), word)
     expect tab.texts(css(".matches")) == ["No word starts that way."]
   }

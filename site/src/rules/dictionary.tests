@@ -43,6 +43,39 @@ test "plain words are listed with their usual forms" {
   expect ["panicing", "picniced", "panicks", "rereaded"].filter(word => has(word)) == []
 }
 
+// This is the search that How to play makes.
+fn is_found(word: Str) -> Bool { has(word) and starting_with(word).first() == word }
+
+test "both travelled and traveled are listed, and so are verbs like it" {
+  stems = """
+    cancel dial duel equal fuel label level marvel model pedal quarrel revel rival shovel shrivel
+    signal spiral swivel total travel tunnel unravel
+    """
+
+  forms = stems.words().list().flat_map(it => ["{it}ed", "{it}led", "{it}ing", "{it}ling"])
+  expect forms.filter(word => not is_found(word)) == []
+  expect starting_with(each("compeled", "controled", "rebeled", "sailled")).is_empty()
+}
+
+test "long everyday words are listed with their usual forms" {
+  nouns_with_s = """
+    accommodation administration calculation championship concentration consideration determination
+    disappointment distribution encouragement granddaughter grandparent investigation membership
+    motorcycle neighbourhood opposition organisation production qualification recommendation
+    refrigerator registration representative satisfaction supermarket toothpaste
+    """
+
+  rest = """
+    additional appropriate approximately dwarfs dwarves environmental hairbrush hairbrushes
+    historical mathematics shier shiest shyer shyest surprisingly toothbrush toothbrushes
+    transportation unanimous uncomfortable unemployment unfinished
+    """
+
+  forms = nouns_with_s.words().list().flat_map(it => ["{it}", "{it}s"])
+  expect forms.filter(word => not is_found(word)) == []
+  expect rest.words().list().filter(word => not is_found(word)) == []
+}
+
 test "every number has its ordinal, and that has its plural" {
   ordinals = """
     first second third fourth fifth sixth seventh eighth ninth tenth eleventh twelfth thirteenth
