@@ -115,6 +115,36 @@ test "a stem that ends in ch takes -es just when that's soft" {
   }
 }
 
+// British and American spelling agree on a last l that follows a long vowel or a stressed one. So
+// say a new verb aloud, and add it here if it's one of those.
+const long_l_stems = """
+  ail appeal assail avail bail boil broil coil conceal cool deal derail detail drool email entail fail
+  feel flail foil fool foul hail haul heal heel jail keel kneel mail maul nail oil peal peel pool
+  prevail rail recoil reel repeal reveal sail school seal soil spoil spool squeal steal tail toil
+  trail uncoil unseal unveil veil wail wheel
+  """
+
+const stressed_l_stems = "compel control dispel excel expel impel patrol propel rebel repel"
+
+test "every verb has its last l both single and doubled, just where the two spellings differ" {
+  var missing = List<Text>(), misspelled = List<Text>()
+  for forms in verbs.words().list().map(verb_forms) {
+    stem = forms[0]
+    if not ["al", "el", "il", "ol", "ul"].any(ending => stem.ends_with(ending)) { continue }
+    (single, doubled) = (["{stem}ed", "{stem}ing"], ["{stem}led", "{stem}ling"])
+    if long_l_stems.words().has(stem) {
+      misspelled.append(doubled.filter(has))
+    } else if stressed_l_stems.words().has(stem) {
+      misspelled.append(single.filter(has))
+      missing.append(doubled.filter(word => not has(word)))
+    } else {
+      missing.append((single[..] + doubled[..]).filter(word => not has(word)))
+    }
+  }
+
+  expect missing == [] and misspelled == []
+}
+
 test "a prefix finds just what a plain search does" {
   prefix = each("", "a", "cana", "canal", "qx", "zucchini", "zz")
   expect starting_with(prefix) == words.filter(word => word.starts_with(prefix))
