@@ -39,6 +39,8 @@ These are the choices made where SPEC.md is silent:
   A finger that stays on a key counts 0.3 seconds after a later one lifts, or at once before a click or
   a real key. After that it can't scroll the page.
 - A letter that hits rock is a knock. The boat is stuck until you back off, and five knocks sink it.
+- Where British and American spelling differ on doubling a listed verb's last l before -ed or -ing, both
+  are accepted, as in "tunnelled" and "tunneled".
 - A word that you back out of is no longer part of the voyage. Its points and prizes go, and it can
   be used again. Knocks and hints aren't given back.
 - A new hint drops the word that you're typing. Asking again in the same place does nothing.
@@ -176,7 +178,7 @@ The proofs are mostly about the rules, and not the page. The next section says w
 - The Locks switch, reading it from the address, which tunnel comes first or next, and that the setting
   reaches the tunnel that's sailed. That the name, address, best, canvas, keys, hint and advice follow a
   switch on the way, and that the gate which the advice names on a refusal is the first that was missed.
-- The making of plurals and tenses, and the advice.
+- The making of plurals and tenses, with both spellings of a verb's last l, and the advice.
 - Which of the fitting words a hint picks, when it shows, and that a voyage has three.
 - The keys, dialogs, links and saved records, including two tabs that sail at once. After each event,
   page tests check that the tunnel being sailed, gates and all, is the one whose id would be saved.
@@ -201,7 +203,7 @@ The scenery and the rest of the canvas's text were only looked at. Nobody has li
 Under site/src, rules/ has the rules and their claims, with no vars or views. scene/ draws the canvas,
 views/ has the markup, and the files beside them hold the page's state.
 
-The list of nearly 25,000 words was written for this game, so it's sure to lack some that you try. To
+The list of some 25,000 words was written for this game, so it's sure to lack some that you try. To
 add one, put its stem in site/src/rules/words/, as rules/inflection.stet describes.
 
 The page uses Stet's look, icons, dialog, toasts and tooltips. It leaves out two parts that might seem

@@ -51,11 +51,11 @@ test "a hint from before the gates came doesn't lead into one, and costs no more
   set_time_limit(120s)
   tab = open_game()
   type_keys(tab, "so ?st")
-  expect tab.texts(css(".hint b")) == ["stain", "skis", "eh"]
+  expect tab.texts(css(".hint b")) == ["studs", "stiles", "abeam"]
   switch_locks(tab)
-  expect tab.texts(css(".hint b")) == ["eh", "slate", "ill"] and tab.is_visible("Hint (2)")
+  expect tab.texts(css(".hint b")) == ["studs", "stiles", "slate"] and tab.is_visible("Hint (2)")
   switch_locks(tab)
-  expect tab.texts(css(".hint b")) == ["stain", "skis", "eh"] and tab.is_visible("Hint (2)")
+  expect tab.texts(css(".hint b")) == ["studs", "stiles", "abeam"] and tab.is_visible("Hint (2)")
 }
 
 test "a hint that the boat backs up to takes in the gates that have come since" {
@@ -64,7 +64,7 @@ test "a hint that the boat backs up to takes in the gates that have come since" 
   type_keys(tab, "so ?a ?i ?")
   switch_locks(tab)
   type_keys(tab, "<<<<")
-  expect tab.texts(css(".hint b")) == ["eh", "slate", "ill"] and tab.is_disabled("Hint (0)")
+  expect tab.texts(css(".hint b")) == ["studs", "stiles", "slate"] and tab.is_disabled("Hint (0)")
   type_keys(tab, "slate ")
   expect logbook(tab) == ["so +3", "slate +15"]
 }

@@ -25,7 +25,7 @@ test "a voyage carries on when the gates go, and its result counts without locks
   expect gauges(tab) == "13/39 1/3 1/3 5/5 72"
     and logbook(tab) == ["a +1", "little +21", "grey +10"]
   expect caption(tab) == "Duckling Cut" and tab.address() == without_locks
-  expect advice(tab) == "52 words fit. Make letter 5 deep for a coin."
+  expect advice(tab) == "54 words fit. Make letter 5 deep for a coin."
 
   type_keys(tab, "ck swims near some warm canoes on ")
   expect tab.is_visible("Daylight! You scored 149.") and tab.count(css(".earned")) == 2

@@ -2,7 +2,7 @@
 //
 // An entry in a list is a stem, such as "boat". Irregular forms follow it after slashes, as in
 // "goose/geese" or "swim/swam/swum". A longer stem that doubles its last letter ends in a plus, as
-// in "admit+".
+// in "admit+". One like "travel" needs no mark, and gets both "traveled" and "travelled".
 
 type Entry { stem: Text, irregular: List<Text>, doubles: Bool }
 
@@ -21,7 +21,9 @@ pub fn noun_forms(text: Str) -> List<Text> {
 // Gives a verb with -s and -ing, and in the past.
 pub fn verb_forms(text: Str) -> List<Text> {
   entry = Entry.read(text)
-  [entry.stem, with_s(entry.stem), entry.with_ing()] + entry.irregular_or([entry.with_e("d")])
+  forms =
+    [entry.stem, with_s(entry.stem), entry.with_ing()] + entry.irregular_or([entry.with_e("d")])
+  if entry.has_weak_l() { forms + ["{entry.stem}ling", "{entry.stem}led"] } else { forms }
 }
 
 // Gives an adjective with -er and -est.
@@ -57,6 +59,14 @@ fn Entry.with_e(self, rest: Str) -> Text {
 fn Entry.doubled(self) -> Text {
   if @stem.ends_with("ic") { return "{@stem}k" }
   if @doubles { "{@stem}{Char(@stem[@stem.size - 1])}" } else { @stem }
+}
+
+// British spelling doubles a last l after an unstressed vowel, as in "label" or "dial", and
+// American doesn't. Both double it in "compel+", and neither does after a long vowel, as in "sail".
+fn Entry.has_weak_l(self) -> Bool {
+  start = @stem.strip_suffix("l") else return false
+  is_long = ["ai", "au", "ea", "ee", "ei", "oa", "oi", "oo", "ou"].any(it => start.ends_with(it))
+  not @doubles and not is_long and start.bytes.last() is some(vowel) and is_vowel(vowel)
 }
 
 // A final y turns into i after a consonant, as in "carry", but not after a vowel, as in "play".

@@ -20,6 +20,14 @@ test "a last letter doubles after one short vowel, or where the list says so" {
   expect verb_forms("row") == ["row", "rows", "rowing", "rowed"]
 }
 
+test "a last l is both single and doubled only after a weak vowel" {
+  stem = each("label", "dial", "fuel", "equal", "pencil", "gambol")
+  expect verb_forms(stem)[2..] == ["{stem}ing", "{stem}ed", "{stem}ling", "{stem}led"]
+  others =
+    ["compel+", "gel", "sail", "call", "curl", "howl"].flat_map(it => verb_forms(it)[3..].list())
+  expect others == ["compelled", "gelled", "sailed", "called", "curled", "howled"]
+}
+
 test "a verb that ends in ic takes a k before -ing and -ed" {
   stem = each("panic", "picnic", "mimic", "frolic", "traffic", "magic")
   expect verb_forms(stem) == [stem, "{stem}s", "{stem}king", "{stem}ked"]

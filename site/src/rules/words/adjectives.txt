@@ -30,10 +30,13 @@ quaint queasy quick quiet quirky
 racy rainy rare rash raw ready red reedy remote rich ripe risky rocky roomy rosy rough round rowdy
 ruddy rude runny rusty
 sad safe salty sandy sane sassy saucy scaly scant scarce scary scruffy seedy severe shabby shady
-shaggy shaky shallow sharp sheer shiny short showy shrewd shrill shy sick silky silly simple sincere
-skinny slack sleek sleepy slick slight slim slimy sloppy slow sly small smart smelly smoky smooth
+shaggy shaky shallow sharp sheer shiny short showy
+shrewd shrill shy/shyer/shyest/shier/shiest sick silky silly simple sincere
+skinny slack sleek sleepy slick slight slim slimy
+sloppy slow sly/slyer/slyest/slier/sliest small smart smelly smoky smooth
 smug snappy sneaky snowy snug soapy soft soggy soon sooty sore sorry sound sour spare sparse speedy
-spicy spiky spooky sporty spotty spry stale stark steady steamy steep stern sticky stiff still
+spicy spiky spooky sporty spotty spry/spryer/spryest/sprier/spriest stale
+stark steady steamy steep stern sticky stiff still
 stingy stocky stony stormy stout straight strange strict strong stuffy sturdy subtle sulky sunny
 sure surly swampy sweaty sweet swift
 tacky tall tame tangy tardy tart tasty taut tense terse thick thin thirsty thorny tidy tight tiny

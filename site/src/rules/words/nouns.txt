@@ -1,6 +1,8 @@
-abacus abbey abbot abdomen ability abode absence abyss acacia academy accent accessory accident
+abacus abbey abbot abdomen ability abode absence
+abyss acacia academy accent accessory accident accommodation
 accordion accuser achievement acid acorn acre acrobat action activity actor actress ad adage adder
-addict addition adjective admiral admirer admission adolescent adult advantage advent adventure
+addict addition adjective administration admiral admirer
+admission adolescent adult advantage advent adventure
 adverb advert advertisement adviser aeon aerial affair affection afternoon agate agency agenda agent
 agony agreement aide ailment airline airport airship airway aisle album alcove alder ale algorithm
 alias alibi alien allergy alley alliance alligator allowance alloy almanac almond aloe alpaca alpha
@@ -34,7 +36,8 @@ brownie browser brunch brute bucket buddy budgie buffer buffet buggy bugle build
 bull bulldog bullet bum bumper bun bungalow bunker bunny bureau burger burglar burial burner burr
 bus bush bushel business butcher butler buttercup butterfly buyer buzzard buzzer bye bylaw bypass
 byte byway
-cab cabbage cabin cabinet cad caddy cadence cadet cafe cairn calendar calf/calves caller calorie
+cab cabbage cabin cabinet cad caddy cadence
+cadet cafe cairn calculation calendar calf/calves caller calorie
 camel cameo camera camper campfire campus can canal canary cancer candidate candle candy cane canine
 cannon canoeist canon canopy canteen canvas canyon capability capacity cape caper capital capsule
 captain caption captive captor car carafe caramel carat caravan carbon carcass card cardigan career
@@ -42,7 +45,8 @@ carer cargo/cargoes carnival carnivore carol carouser carp carpenter carpet carr
 cartel carton cartoon carver carving cashew cashier casino cask casket caste castle cat catalog
 catcher category cathedral catkin cauldron causeway cavern cavity cedar ceiling celebration
 celebrity cell cellar cello cemetery census cent centaur century cereal ceremony chalet chalice
-chamber champ champion channel chap chapel chapter character charger chariot charity charter chasm
+chamber champ champion championship channel chap chapel
+chapter character charger chariot charity charter chasm
 cheek cheese cheetah chef chemical chemist cheque cherry cherub chest chestnut chick chicken chief
 child/children childhood chimney chimp chin chink chisel chive chocolate choice choir chord chore
 chorus chum chunk church chute cicada cider cigar cigarette cinder cinema cipher circuit
@@ -52,9 +56,11 @@ clique clod closet closure cloth clove clover clue coal cob cobbler cobra cobweb
 coconut cocoon coda coder coffee coffer coffin cog cohort cola cold collar colleague collection
 collector college collie collision colon colonel colony colt column coma combination combo comedy
 comet comic comma commander commission commitment committee common commune community companion
-company comparison compass competitor complaint complex component composer compound computer comrade
+company comparison compass competitor complaint complex
+component composer compound computer comrade concentration
 concept concert concession conch conclusion concourse concussion condition condo condor cone
-conference conifer conker connection conquest conscience consequence consonant constant consumer
+conference conifer conker connection conquest
+conscience consequence consideration consonant constant consumer
 container content context continent contour contribution convent convention conversation conversion
 conveyor convoy cooker cookie cooler coop coot cop copier copper copse coracle coral cord cordon
 core corgi corn cornea cornet cornice corona coroner corporation corpse corral corridor corsair
@@ -73,15 +79,19 @@ decal decimal decision decoration decoy deed default defect defence defense defi
 degree deity deli delivery dell delta deluge demo demon den density dentist department departure
 depot depth deputy derby descender descent description designer desk desktop despot dessert
 destination
-destiny detective detour deuce device devil diagram dialect dialog dialogue diameter diamond diaper
+destiny detective determination detour deuce device devil
+diagram dialect dialog dialogue diameter diamond diaper
 diary dictionary diesel diet difference difficulty digger digit dike dilemma dime dimension dimple
-din diner dinghy dinner dinosaur diode diploma dipper direction director directory dirge disaster
-disc discipline disco discount discovery discussion disease disk distance district ditty diva divan
+din diner dinghy dinner dinosaur diode diploma
+dipper direction director directory dirge disappointment disaster
+disc discipline disco discount discovery discussion disease
+disk distance distribution district ditty diva divan
 diver division divot docker doctor dodo doe doer dog dogma doily doll dollar dollop dolly dolphin
 dolt domain dome domino/dominoes donkey donor donut door doorbell doorstep doorway dorm
 dormouse/dormice doughnut dove dowel downpour dowry dozen dragon dragonfly drake dram drama draught
 drawer drawing dray dreamer dresser drifter driver droplet drover druid drummer dryer duchess duchy
-duckling duct dud dude due duet dugout duke dummy dumpling dune dungeon duo duster duty duvet dynamo
+duckling duct dud dude due duet dugout duke dummy
+dumpling dune dungeon duo duster duty duvet dwarf/dwarves/dwarfs dynamo
 dynasty
 eagle ear earl earner earring earth earthquake earwig easel eater eave echo/echoes eclair economist
 economy edict edition editor eel effect effigy effort egg ego egret eight eighteenth eighth
@@ -89,7 +99,8 @@ eightieth eighty elder election
 elegy element elephant elevator eleven eleventh elf/elves elite elixir elk ellipse elm embassy ember
 emblem
 embryo emerald emergency emir emission emoji emotion emperor empire employee employer empress emu
-enamel encore ending enemy energy engine engineer enigma entity entrance entree entry envelope envoy
+enamel encore encouragement ending enemy energy engine
+engineer enigma entity entrance entree entry envelope environment envoy
 enzyme eon epic episode epoch/epochs equation equator equinox era eraser ermine errand error essay essence
 estate estuary ethic euro evaluation eve evening event evil ewe ewer exam examination examiner
 example exception excess excision excursion exhibition expanse expansion expectation expense
@@ -119,12 +130,14 @@ gibbon gig gill gimmick gin giraffe girder girdle girl girlfriend girth giver gi
 gland glass glen glider glitch glob globe glory glove glut glyph gnat gnome gnu goal goalie goat gob
 goblet goblin god goddess goggle golfer gondola gong good goof goon goose/geese gopher gorilla
 gosling gospel gourd government governor gown grail grain gram grammar granary
-grandchild/grandchildren grandfather grandma grandmother grandpa grandson granny grape grater grave
+grandchild/grandchildren granddaughter grandfather grandma grandmother grandpa
+grandparent grandson granny grape grater grave
 graveyard gray grebe green greeting gremlin grey grid griddle griffin grille grinder grit grocer
 grocery groove grotto/grottoes grouch grove grower growth grub grudge guardian guava guest guild
 guinea guise guitar gulch gulf gull gullet gully gum gun gunner gunwale guppy guru gutter guy gym
 gymnast
-habit habitat hacker hag haiku hair haircut half/halves hall hallway halo halter ham hamlet hammock
+habit habitat hacker hag haiku hair hairbrush haircut
+half/halves hall hallway halo halter ham hamlet hammock
 hamster handbag handful handler handrail handshake hangar hanger hare harem harmony harpoon harpy
 harrier harrow hart hasp hat hatchet hater hatter haunch haven hawk hawser hawthorn haystack hazard
 haze hazel headache header heading headland headline healer hearing hearse heart hearth heater heath
@@ -142,7 +155,8 @@ incision incisor income incursion indicator individual industry infant infection
 ingredient initial injection injury inkling inkwell inlay inlet inmate inn inning input inquiry
 insect inset inside insider insight insole inspector instance instant instinct institution
 instruction instrument insurer intake integer intent intention interface interior intern interval
-intro introduction intruder invader invasion invention inventor inverse investment investor
+intro introduction intruder invader invasion
+invention inventor inverse investigation investment investor
 invitation ion iota iris irony island isle islet item ivory ivy
 jackal jackdaw jacket jackpot jade jaguar jailer jamb janitor jaunt javelin jaw jay jeep jelly
 jersey jester jetty jewel jib jibe jiffy jigsaw job jockey jogger joiner joint joist joker joule
@@ -171,7 +185,8 @@ marathon marble mare margin marigold marina marine mariner marker marlin marmot 
 marrow marsh marshal mart marten martin martyr mascot mason massacre masseur mast mastiff mat
 matador material matinee matron mattress maw maxim maximum mayfly mayor maze mead meadow meal
 meaning measurement meat mechanic mechanism medal median medic medicine medium medley meerkat
-meeting melody melon member meme memento memo memoir memorial memory mentor menu merchant mercy
+meeting melody melon member membership meme memento
+memo memoir memorial memory mentor menu merchant mercy
 merger meringue mermaid mesa messenger metal metaphor meteor meter method metre metro microbe
 microwave middle midge migrant mile milestone miller million millionth mimic mimosa minaret miner
 mineral mini
@@ -180,12 +195,14 @@ minute miracle mirage miser misery misfit mishap missile mission missive mister 
 mixer mixture moat mobile moccasin mocha mode modem module mogul molar mole molecule mollusc mom
 moment mommy monarch/monarchs monastery money mongrel monk monkey monocle monsoon monster month
 monument mood moon moonbeam moorhen mooring moped moral morass moray morel morn morning moron morsel
-mortal mortar mortgage mosaic mosque mosquito/mosquitoes moss mote motel moth mother motif motive
+mortal mortar mortgage mosaic mosque mosquito/mosquitoes moss
+mote motel moth mother motif motive motorcycle
 motorway motto mound mountain mourner mouse/mice mouser mousse mouthful movement mover movie mower
 muff muffin mule mullet mum mummy mural murderer muscle museum mushroom musical musician musket
 mussel mustang mutant mutation mutiny mutt myriad myrtle mystery mystic myth
 nacho nanny nape napkin nappy narrative narrator narrowboat narwhal nation native nature nave navel
-navigator navvy navy nay nebula neck necklace negative neighbor neighborhood neighbour nephew nerd
+navigator navvy navy nay nebula neck necklace
+negative neighbor neighborhood neighbour neighbourhood nephew nerd
 nerve nettle network neuron neutron newbie newborn newcomer newspaper newt nib niche nickel nickname
 niece night nightingale nightmare nine nineteenth ninetieth ninety ninja ninth nit noble node nodule
 noise nomad nominee
@@ -195,8 +212,10 @@ oaf oak oar oarlock oasis/oases oat oath obelisk objective obligation oblong obo
 observer obstacle ocarina occasion occupation occurrence ocean ocelot octagon octave octet octopus
 oddity ode odor odour odyssey offence offense office officer official offset ogre ohm okapi olive
 omega omelet omen omission omnibus omnivore one onion onlooker onset opal opener opening opera
-operation operator opinion opponent opportunity opposite optic option oracle orange orator orb orc
-orca orchard orchestra orchid ordeal ore organ organization origin original oriole ornament orphan
+operation operator opinion opponent opportunity opposite opposition
+optic option oracle orange orator orb orc
+orca orchard orchestra orchid ordeal ore organ
+organisation organization origin original oriole ornament orphan
 osier osprey ostrich otter ounce outcast outcome outcrop outcry outfit outing outlet outlook outpost
 output outrage outsider oval ovary ovation oven overall overcoat overseer overture overview owl
 owlet owner ox/oxen oxbow oxide oyster
@@ -222,21 +241,27 @@ potion pottery pouch prairie pram prank prawn prayer preacher predator predictio
 preference prefix prelude premier premise premium preparation presence presentation president
 pressure pretzel pride priest primate primer primrose prince princess principal principle printer
 prior priority priory prism prison prisoner private privilege pro problem procedure processor
-producer product profession professor profile prom promotion prong pronoun proof propeller property
+producer product production profession professor profile
+prom promotion prong pronoun proof propeller property
 prophet proportion proposal prospect protein protocol proton proverb province prow proxy prude psalm
 pub publisher puck pudding puddle puffin pulley pulp pulpit pulsar puma pumpkin pundit punk punnet
 punter pup pupa/pupae pupil puppet puppy puree purple purpose pursuit pylon pyramid pyre python
-quad quail quality qualm quantity quark quart quarter quartet quasar quay queen quiche quill quince
+quad quail qualification quality qualm quantity quark quart
+quarter quartet quasar quay queen quiche quill quince
 quirk quiz/quizzes quota
 rabbi rabbit rabble raccoon racer racket radar radiator radical radio radish raffle rafter rag
 raider railing railroad railway rainbow raincoat raindrop raisin rambler rampart ranch rancher
 ranger rapid rapier rapper raptor rarity rascal raspberry rat ratchet rating ratio raven ravine ray
 razor reaction reactor reader reading reality realm reaper reassurance rebate rebus receipt receiver
 reception
-recess recession recipe recital recluse recorder recording recovery rectangle rector red reduction
-redwood reed reef referee reference reflection reflex refuge refugee regatta regent reggae regime
-regiment region regulation rejection relation relationship relative relic relief religion remainder
-reminder remnant removal remover rental replica reporter reptile republic reputation requirement
+recess recession recipe recital recluse recommendation
+recorder recording recovery rectangle rector red reduction
+redwood reed reef referee reference reflection reflex
+refrigerator refuge refugee regatta regent reggae regime
+regiment region registration regulation rejection relation
+relationship relative relic relief religion remainder
+reminder remnant removal remover rental replica
+reporter representative reptile republic reputation requirement
 rescuer researcher reservation reservoir residence resident residue resin resolution resonance
 resource response responsibility restaurant retina reunion revenue reverie reversal reviewer
 revision revival
@@ -248,7 +273,8 @@ rucksack rudder ruff ruffian rug ruler rum rumba rumor rumour rump rune rung run
 rupee ruse rut rye
 saber sable sabre sac sachet safari safe saga sage sailboat sailor saint sake salad salami salary
 sale salon saloon salsa salve salvo samba samosa sampan sanctuary sandal sandbank sandbar sandwich
-sapling sapphire sardine sari sarong sash satchel satellite satin satire satyr sauce saucepan saucer
+sapling sapphire sardine sari sarong sash satchel
+satellite satin satire satisfaction satyr sauce saucepan saucer
 sauna sausage savage savanna saver saving savior sax saxophone scab scaffold scallop scalp scalpel
 scamp scandal scanner scarab scarecrow scarf/scarves/scarfs scenario scene scholar scholarship
 schooner science scientist scion scissor sconce scone scooter scope scorer scorpion scoundrel scow
@@ -281,7 +307,8 @@ stereo stern steward sticker stigma stile stilt stinger stirrup stoat stocking s
 stomach/stomachs stool stopper storey stork story stove stowaway strait stranger strategy straw
 strawberry streamer street strength striker strobe student studio sty stylus sub subset substance
 suburb subway success successor sucker suffix suggestion suitcase suite suitor sultan sultana
-summary summer summit sump sunbeam sundae sundial sunflower sunrise sunset supper supplier supporter
+summary summer summit sump sunbeam sundae sundial
+sunflower sunrise sunset supermarket supper supplier supporter
 surfer surgeon surgery surname surplus survivor swan swarm swath sweater swede sweeper sweet swift
 swimmer sword sycamore syllable symbol sympathy symphony symptom synonym syringe syrup system
 tab tabby tablet taboo taco tactic tadpole taker tale talent talisman talker talon tandem tang
@@ -297,7 +324,8 @@ thorn thought thousand thousandth threat three threshold thriller throat throne 
 tibia tic
 ticker ticket tide tier tiff tiger tigress tiller timber timer timing tin tinge tipple tirade titan
 tithe toad toadstool toaster toddler toffee toga toilet token tomato/tomatoes tomb tomcat tome
-tomorrow ton toner tong tongue tonic tonne tonsil tool toolbox tooth/teeth topaz topic topping tor
+tomorrow ton toner tong tongue tonic tonne tonsil
+tool toolbox tooth/teeth toothbrush toothpaste topaz topic topping tor
 tornado torpedo/torpedoes torrent torso tortilla tortoise torture tot totem toucan tourist
 tournament towel town towpath towrope toxin tracer tracker tract tractor trader tradition tragedy
 trailer trainee trainer trait traitor tram trance transit transition trapeze trapper trauma traveler

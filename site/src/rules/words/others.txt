@@ -1,7 +1,8 @@
 a aback abaft abeam abject ablaze ably abnormal aboard about above abreast abroad abrupt abruptly
 absent absolute absolutely abstract absurd abundant academic acceptable acclaim accuracy accurate
 achy acidic acme acne acoustic acrid across acrylic active actively actual actually acumen acute
-adamant adept adequate adieu adjacent admin admiration ado adobe adorable adrift adroit advanced
+adamant additional additionally adept adequate adieu adjacent
+admin admiration ado adobe adorable adrift adroit advanced
 adverse advice afar affable afield afire aflame afloat afoot afraid afresh aft after afterward
 afterwards again against agape ageless aghast agile agility aglow ago agog agriculture aground ah
 aha ahead ahem ahoy aimless airless airman airmen ajar akin alas albeit albino alchemy alcohol algae
@@ -11,7 +12,8 @@ amazon amber ambient ambiguity ambiguous amen amiable amid amidst amiss amity am
 amok among amongst amoral amorous ample amply an analysis anarchy anatomy ancient and anemia anemic
 anew angrily angst anguish angular anime anise annual anon anonymous another ante anti anxious
 anxiously any anybody anyhow anymore anyone anything anytime anyway anywhere apace apart apathy
-apiece apparel apparent apparently applause approval apt aptly aqua aquatic arable arbitrary arcane
+apiece apparel apparent apparently applause appropriately approval
+approximately apt aptly aqua aquatic arable arbitrary arcane
 archaic archery arctic ardent ardor arduous are arid arisen around arrears arrogant arsenic arson
 artful artistic artwork arty as ashamed ashen ashore ashy askance askew asleep asparagus aspirin
 assistance assorted astern asthma astir astral astray astride astute asunder at athletic atomic atop
@@ -67,7 +69,8 @@ ebony echoed echoing ecology economic economical economics ecru ecstasy eczema e
 educational eerily eeriness effective efficient eh eighteen either elaborate elastic elated
 elation elderly eldest electric electricity elegance elegant elfin eligible eloquent else elsewhere
 elusive eminence eminent emotional empathy emphasis employment endless endlessly ennui enormous
-enough entertainment enthusiasm entire entirely entropy envious environment epoxy equality equally
+enough entertainment enthusiasm entire entirely entropy envious
+environmental environmentally epoxy equality equally
 equine equipment equity erasure ere ergo erosion erratic erroneous ersatz especially espresso
 essential esteem eternal eternity ether ethereal ethical ethnic ethos eureka evasion evasive evenly
 eventual eventually ever evergreen evermore every everybody everyday everyone everything everywhere
@@ -101,7 +104,8 @@ hardly hardship hardware hark harmful harmless harshly has haste hastily hateful
 have having havoc hay haywire he headlong headroom headway health hearsay heavenly heavily heck
 hectic heft helium hell helpful helpless hemp hence henna her herbal here hereby herein heresy
 heritage heroic heroism hers herself hertz hesitant hey heyday hi hiatus hickory hideous hierarchy
-highly him himself his historic hither hmm ho hoary hockey homage homeless homemade homesick
+highly him himself his historic historical historically hither
+hmm ho hoary hockey homage homeless homemade homesick
 homeward homework homey honest honestly honesty honorable hooded hooray hopeful hopefully hopeless
 horizontal horned horrible horribly horrid horseback horseman hostile hotly hourly how howdy however
 hubbub hubris hugely huh humane humanity humbly humbug humdrum humid humility hummus humorous humus
@@ -134,7 +138,8 @@ ma macabre macaroni machinery macho madcap madly madman madness magenta magic ma
 magnificent magnitude mahogany mainland mainly maintenance maize majestic majesty makeup malaria
 malice malicious malign mambo management mandatory manful manga mangy manhood manic manicure mankind
 manly manna manually manure many margarine maritime marmalade martial marvellous marvelous marzipan
-mascara masonry massive masthead math maths matrix matte maturity mauve max may maybe mayhem mayo me
+mascara masonry massive masthead math mathematics maths matrix
+matte maturity mauve max may maybe mayhem mayo me
 meager meagre mealy meanie meaningful meanness meantime meanwhile measles measly media medical
 medieval meekly mega meh melee melodic memorable men menial menswear mental mentally merciful
 merciless mercury mere merely merino merman mermen merrily messiness metallic metric mettle miasma
@@ -221,7 +226,8 @@ stodgy stolid storage strangely strata stricken strictly strife stringy stripy s
 stubborn stubby stucco stupid stupor stylish suave sublime substantial subtly suburban successful
 successive succinct such suction sudden suddenly suds suede suet sufficient sugary suitable suitably
 sulfur sullen sulphur sultry sumac summery sumo sunburn sundown sundry sunken sunless sunlight
-sunlit sunshine sunup super superb superior supple supreme surely sureness surreal survival sushi
+sunlit sunshine sunup super superb superior supple
+supreme surely sureness surprisingly surreal survival sushi
 suspense suspicion suspicious svelte swanky sweetly sweetness swiftly swine sylvan symbolic symmetry
 sympathetic syntax syrupy
 taboo tacit tact tactful tactile tad taffy talc talented tallow tamely tangible tapioca tarmac
@@ -233,14 +239,17 @@ thou though thoughtful thrice thrift thrifty through throughout thus thy thyme t
 tightly tights timbre timeless timely timid timidly tinder tinfoil tinned tinny tinsel tipsy
 tireless tiresome tissue tissues to toasty tobacco today toddy tofu together tolerance tolerant
 tonal tonight too toothy topical topmost torchlight torpid torpor torque torrid totally touchy
-tourism toward towards toxic traditional traffic tragic tranquil traveling treacle treason
+tourism toward towards toxic traditional traffic tragic tranquil transportation treacle treason
 tremendous tribal tripe trite trivia trivial tropical truly truthful tubby tubular tuition tundra
 tuneful turbid turbo turgid turmoil turquoise tut tux twain twee tweezers twice twilight
 twisty typical typically tyranny
-ugh ultimate ultra um umber umpteen ums unable unaided unarmed unaware unawares unborn unbound
-unbroken uncanny uncertain unchanged unclean unclear uncommon unconscious uncool uncouth uncut
+ugh ultimate ultra um umber umpteen ums unable
+unaided unanimous unanimously unarmed unaware unawares unborn unbound
+unbroken uncanny uncertain unchanged unclean unclear
+uncomfortable uncomfortably uncommon unconscious uncool uncouth uncut
 undead under underfoot undergo underground underneath undersea undertow underwater underway undid
-undo undoes undoing undone undue unduly unease uneasy unequal uneven unexpected unfair unfit
+undo undoes undoing undone undue unduly unease
+uneasy unemployment unequal uneven unexpected unfair unfinished unfit
 unfortunately unholy unhurt unique unison unity universal universally unjust unkempt unkind unknown
 unless unlike unlikely unlimited unlit unlucky unmade unmet unmoved unnamed unnecessary unpaid
 unpleasant unread unreal unrelated unrest unripe unruly unsafe unsaid unseeing unseen unsent unsold

@@ -4,7 +4,8 @@ adapt add address adhere adjust admire admit+ adopt adore adorn advance advertis
 affect affirm affix afford age agree aid ail aim air alarm alert alight align allege allocate allot+
 allow allude allure ally alter amass amaze amble ambush amend amount amplify amuse analyse analyze
 anchor anger angle animate annex announce annoy anoint answer anticipate ape apologize appeal appear
-appease append applaud apply appoint appreciate approach approve arc arch argue arise/arose/arisen
+appease append applaud apply appoint appreciate approach
+appropriate approve approximate arc arch argue arise/arose/arisen
 arm arouse arrange arrest arrive ascend ask aspire assail assault assemble assent assert assess
 assign assist associate assume assure astonish astound atone attach attack attain attempt attend
 attest attract attribute auction audit avail avenge average avert avoid avow await
@@ -22,7 +23,7 @@ breathe breed/bred brew bribe bridge brief brighten brim bring/brought bristle b
 broaden broil brood browse bruise brush bubble buck buckle bud budge budget buff bug build/built
 bulge bully bumble bump bunch bundle bungle bunk buoy burden burn/burned/burnt burp burrow
 burst/burst bury bust bustle butt butter button buy/bought buzz
-cable cache cackle cage cake calculate call calm camp campaign cancel+/canceled/cancelled canoe
+cable cache cackle cage cake calculate call calm camp campaign cancel canoe
 canter cap capsize capture care careen caress carouse carry cart carve cascade case cash cast/cast
 catch/caught cater cause caution cave caw cease cede celebrate cement censor censure center centre
 certify chafe chain chair chalk challenge chance change chant char charge charm chart chase chat
@@ -211,7 +212,7 @@ thresh thrill thrive throb throng throttle throw/threw/thrown thrum thrust/thrus
 thunder thwart tick tickle tidy tie tighten tile till tilt time tingle tinker tinkle tint tip tiptoe
 tire title toast toddle toe toggle toil tolerate toll tone toot top topple torch torment toss total
 tote totter touch tour tout tow tower toy trace track trade trail train tramp trample transfer+
-transform translate transmit+ transport trap trash travel+/traveled/travelled traverse trawl
+transform translate transmit+ transport trap trash travel traverse trawl
 tread/trod/trodden treasure treat trek tremble trend trick trickle trigger trill trim trip triple
 triumph troll troop trot trouble trounce truck trudge trump trumpet truncate trundle truss trust try
 tuck tug tumble tune tunnel turn tussle tutor twang tweak tweet twiddle twine twinkle twirl twist
