@@ -1,6 +1,6 @@
 // Whether a key goes to the voyage, or to a button or a dialog.
-import test_tabs { BrowserTab, css, wait }
-import ./player { gauges, logbook, open_game, type_keys }
+import test_tabs { BrowserTab, css, role, wait }
+import ./player { caption, diggers_words, gauges, logbook, open_game, type_keys }
 
 with test_tabs
 
@@ -9,10 +9,10 @@ fn is_dialog_open(tab: BrowserTab) -> Bool { tab.count(css("dialog")) > 0 }
 // Presses Tab until the button has the focus.
 fn tab_to(tab: BrowserTab, button: Str) {
   for _ in 0..8 {
-    if not tab.is_focused(button) { tab.press("tab") }
+    if not tab.is_focused(role(:button, button)) { tab.press("tab") }
   }
 
-  expect tab.is_focused(button)
+  expect tab.is_focused(role(:button, button))
 }
 
 test "Enter finishes a word after a click in the header, but presses a button reached by Tab" {
@@ -33,4 +33,59 @@ test "Enter finishes a word after a click in the header, but presses a button re
   tab_to(tab, "How to play")
   tab.press("enter")
   expect is_dialog_open(tab) and gauges(tab) == "6/39 0/3 0/3 5/5 6"
+}
+
+fn use_button(tab: BrowserTab, button: Str, is_tap: Bool) {
+  if is_tap { tab.tap(role(:button, button)) } else { tab.click(role(:button, button)) }
+}
+
+fn close_dialog(tab: BrowserTab, way: Str) {
+  if way == "escape" { tab.press("escape") } else { tab.click(way) }
+}
+
+fn names_of(tab: BrowserTab, buttons: Str) -> List<Text> {
+  List.filled_by(tab.count(css(buttons)), i => tab.name_of(css("{buttons}:nth-of-type({i + 1})")))
+}
+
+test "after any button in the header is clicked or tapped, Enter and Space are the voyage's" {
+  set_time_limit(240s)
+  (is_tap, way, key) =
+    each((false, "escape", "enter"), (true, "Close", "enter"), (false, "Close", "space"))
+  was_tabbed = each(false, true)
+  tab = open_game(address: "/?tunnel=duckling")
+  for button in names_of(tab, "#game > header button") {
+    type_keys(tab, "<<<so")
+    if was_tabbed { tab_to(tab, "Sound") }
+    use_button(tab, button, is_tap)
+    if is_dialog_open(tab) { close_dialog(tab, way) }
+    expect tab.is_focused(css("#game"))
+    tab.press(key)
+    expect logbook(tab).join("") == if button == "Start over" { "" } else { "so +3" }
+  }
+}
+
+test "after a click on any button that leaves an ending up, Enter goes on" {
+  set_time_limit(240s)
+  tab = open_game()
+  type_keys(tab, diggers_words)
+  wait(1s)
+  tab.click(each("Tunnels", "Sound", "How to play", "Share"))
+  if is_dialog_open(tab) { tab.press("escape") }
+  tab.press("enter")
+  expect caption(tab) == "Miller’s Arch"
+}
+
+test "a button that's reached by Tab keeps the focus, and gets it back from its dialog" {
+  set_time_limit(120s)
+  (key, way) = each(("enter", "escape"), ("space", "Close"))
+  tab = open_game()
+  for button in ["Tunnels", "Sound", "How to play"] {
+    tab_to(tab, button)
+    tab.press(key)
+    expect is_dialog_open(tab) == (button != "Sound")
+    if is_dialog_open(tab) { close_dialog(tab, way) }
+    expect tab.is_focused(role(:button, button)) and not is_dialog_open(tab)
+  }
+
+  expect tab.attribute(role(:button, "Sound"), "aria-pressed") == "false"
 }
