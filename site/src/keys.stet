@@ -11,6 +11,13 @@ pub fn press(event: KeyEvent) {
   game.take_focus()
 }
 
+// Goes round buttons, for `on.mousedown`, which a tap sends too. The button doesn't get the focus,
+// so Enter and Space stay with the voyage, and a dialog gives the focus back there as it closes.
+pub fn keep_from_button(event: PointerEvent) {
+  event.prevent_default()
+  game.take_focus()
+}
+
 // Returns false for a key that the browser should have.
 fn steer(event: KeyEvent) -> Bool {
   has_draft = not game.voyage.draft.is_empty() and not game.voyage.is_over()
