@@ -89,3 +89,26 @@ test "a button that's reached by Tab keeps the focus, and gets it back from its 
 
   expect tab.attribute(role(:button, "Sound"), "aria-pressed") == "false"
 }
+
+// A real key waits about half a second before it repeats.
+fn hold(tab: BrowserTab, key: Str) {
+  tab.key_down(key)
+  wait(500ms)
+  for _ in 0..4 {
+    tab.key_repeat(key)
+    wait(30ms)
+  }
+
+  tab.key_up(key)
+}
+
+test "holding Esc to close a dialog keeps the word, and the next Esc drops it" {
+  set_time_limit(120s)
+  tab = open_game()
+  type_keys(tab, "so me")
+  tab.click(each("How to play", "Tunnels"))
+  hold(tab, "escape")
+  expect not is_dialog_open(tab) and gauges(tab) == "4/39 0/3 0/3 5/5 3"
+  tab.press("escape")
+  expect gauges(tab) == "2/39 0/3 0/3 5/5 3"
+}
