@@ -112,3 +112,19 @@ test "holding Esc to close a dialog keeps the word, and the next Esc drops it" {
   tab.press("escape")
   expect gauges(tab) == "2/39 0/3 0/3 5/5 3"
 }
+
+test "a key that's held to close any dialog does nothing more, to the voyage or the focus" {
+  set_time_limit(240s)
+  button = role(:button, each("How to play", "Tunnels"))
+  (key, is_by_tab) = each(("escape", false), ("escape", true), ("enter", false), ("space", false))
+  tab = open_game()
+
+  // A repeat that got through could drop this word or finish it.
+  type_keys(tab, "so me")
+  shown = (gauges(tab), logbook(tab))
+  if is_by_tab { tab.press_in(button, "enter") } else { tab.click(button) }
+  tab.focus("Close")
+  hold(tab, key)
+  expect not is_dialog_open(tab) and (gauges(tab), logbook(tab)) == shown
+  expect tab.is_focused(if is_by_tab { button } else { css("#game") })
+}
