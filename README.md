@@ -47,6 +47,7 @@ These are the choices made where SPEC.md is silent:
 - The last word may stick out of the tunnel, but the letters outside score nothing.
 - A button in the header, or Share, doesn't keep the focus after a click or a tap, so Enter and Space go
   to the voyage or its ending. One that's reached by Tab does, and gets it back from its dialog.
+- An Esc that closes a dialog does nothing more, however long it's held.
 - An ending ignores Enter and clicks for its first 0.8 seconds, in case you're still typing.
 - A tall or deep letter scores no more than a small one, apart from its prize. So long words of small
   letters get through any tunnel without locks, and may beat the diggers, but they catch nothing.

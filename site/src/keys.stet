@@ -5,6 +5,12 @@ import ./rules/letters { letter_for_key }
 import ./screen_keys
 
 pub fn press(event: KeyEvent) {
+  // An Esc does all its work as it goes down, and that may have been to close a dialog.
+  if event.key == "Escape" and event.repeat {
+    event.prevent_default()
+    return
+  }
+
   screen_keys.catch_up()
   if not steer(event) { return }
   event.prevent_default()
