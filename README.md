@@ -47,7 +47,10 @@ These are the choices made where SPEC.md is silent:
 - The last word may stick out of the tunnel, but the letters outside score nothing.
 - A button in the header, or Share, doesn't keep the focus after a click or a tap, so Enter and Space go
   to the voyage or its ending. One that's reached by Tab does, and gets it back from its dialog.
-- An Esc that closes a dialog does nothing more, however long it's held.
+- An Esc that closes a dialog does nothing more, however long it's held. Nor does one that hides a
+  button's tooltip.
+- **?** with Ctrl or Alt held is left to the browser, and asks for no hint. On a layout where that's how
+  it's typed, use the Hint key on the screen.
 - An ending ignores Enter and clicks for its first 0.8 seconds, in case you're still typing.
 - A tall or deep letter scores no more than a small one, apart from its prize. So long words of small
   letters get through any tunnel without locks, and may beat the diggers, but they catch nothing.
@@ -183,7 +186,7 @@ The proofs are mostly about the rules, and not the page. The next section says w
   switch on the way, and that the gate which the advice names on a refusal is the first that was missed.
 - The making of plurals and tenses, with both spellings of a verb's last l, and the advice.
 - Which of the fitting words a hint picks, when it shows, and that a voyage has three.
-- The keys, dialogs, links and saved records, including two tabs that sail at once. After each event,
+- The keys, focus, dialogs, links and saved records, including two tabs that sail at once. After each event,
   page tests check that the tunnel being sailed, gates and all, is the one whose id would be saved.
 - That overlapping taps sail as the real keys do, in all 15 ways that three can overlap, and that a swipe
   or a pinch types nothing. Touch was Chromium's emulation of it, and not a real phone.

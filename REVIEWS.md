@@ -1,5 +1,8 @@
 # Reviews
 
+The bug and the questions in the two reviews of 2027-01-08 have since been fixed or settled. README.md
+says what holds today.
+
 ## 2027-01-08, at 194066a
 
 **No bug found.** I played the built page in Chromium, by keyboard, mouse and touch, and tried:

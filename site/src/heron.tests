@@ -25,6 +25,14 @@ test "asking twice in one place costs one hint, and each voyage has three" {
   expect tab.is_visible("Hint (3)") and tab.count(css(".hint b")) == 0
 }
 
+test "? with Ctrl or Alt held asks for no hint" {
+  tab = open_game()
+  for key in ["ctrl+?", "alt+?", "ctrl+alt+?"] { tab.press(key) }
+  expect tab.is_visible("Hint (3)")
+  tab.press("?")
+  expect tab.is_visible("Hint (2)")
+}
+
 test "a hint shows only after the words that it was given for, and backing up doesn't refund it" {
   tab = open_game()
   type_keys(tab, "so ?")
