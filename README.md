@@ -186,8 +186,8 @@ The proofs are mostly about the rules, and not the page. The next section says w
   switch on the way, and that the gate which the advice names on a refusal is the first that was missed.
 - The making of plurals and tenses, with both spellings of a verb's last l, and the advice.
 - Which of the fitting words a hint picks, when it shows, and that a voyage has three.
-- The keys, focus, dialogs, links and saved records, including two tabs that sail at once. After each event,
-  page tests check that the tunnel being sailed, gates and all, is the one whose id would be saved.
+- The keys, focus, dialogs, links and saved records, including two tabs that sail at once. After each
+  event, page tests check that the tunnel being sailed, gates and all, is the one whose id would be saved.
 - That overlapping taps sail as the real keys do, in all 15 ways that three can overlap, and that a swipe
   or a pinch types nothing. Touch was Chromium's emulation of it, and not a real phone.
 - That a result outlasts another tab's save, or the loss of local storage. Each has a file of its own.

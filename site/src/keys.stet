@@ -17,8 +17,8 @@ pub fn press(event: KeyEvent) {
   game.take_focus()
 }
 
-// Goes round buttons, for `on.mousedown`, which a tap sends too. The button doesn't get the focus,
-// so Enter and Space stay with the voyage, and a dialog gives the focus back there as it closes.
+// For a row of buttons' `on.mousedown`, which a tap sends too. The button doesn't get the focus, so
+// Enter and Space stay with the voyage, and a dialog gives the focus back there as it closes.
 pub fn keep_from_button(event: PointerEvent) {
   event.prevent_default()
   game.take_focus()

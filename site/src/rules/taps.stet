@@ -28,7 +28,8 @@ pub fn Taps.lift(edit self, finger: Int) {
     @waiting[at].finger == if tap.finger == finger { none } else { tap.finger }
   }
 
-  @waiting = @waiting.map(tap => if tap.finger == finger { Tap { ..tap, finger: none } } else { tap })
+  @waiting =
+    @waiting.map(tap => if tap.finger == finger { Tap { ..tap, finger: none } } else { tap })
 }
 
 pub fn Taps.cancel(edit self, finger: Int) {

@@ -25,7 +25,12 @@ pub view ShapeLetters(shape: Shape) {
 }
 
 view Keyboard() {
-  <div class="keyboard" role="group" aria-label="Keyboard" on.mount={screen_keys.follow_fingers(element)}>
+  <div
+    class="keyboard"
+    role="group"
+    aria-label="Keyboard"
+    on.mount={screen_keys.follow_fingers(element)}
+  >
     <div><LetterKeys letters="qwertyuiop"/></div>
     <div><LetterKeys letters="asdfghjkl"/></div>
     <div>
