@@ -39,6 +39,25 @@ test "Enter finishes a word, Escape drops one, and capitals count" {
   expect gauges(tab) == "2/39 0/3 0/3 5/5 3"
 }
 
+test "Backspace with Ctrl, Alt or Meta drops the word being typed, and never a finished one" {
+  chord = each("ctrl", "alt", "meta") + "+backspace"
+  tab = open_game()
+  type_keys(tab, "so me")
+  for _ in 0..2 {
+    tab.press(chord)
+    expect gauges(tab) == "2/39 0/3 0/3 5/5 3" and logbook(tab) == ["so +3"]
+  }
+}
+
+test "Esc frees a knocked boat, but doesn't mend it" {
+  tab = open_game()
+  type_keys(tab, "so meg")
+  expect gauges(tab) == "4/39 0/3 0/3 4/5 3" and advice(tab).starts_with("Crunch!")
+  tab.press("escape")
+  expect gauges(tab) == "2/39 0/3 0/3 4/5 3"
+  expect advice(tab) == "6,163 words fit. Make letter 2 tall for a lantern."
+}
+
 test "the browser's shortcuts and other keys don't move the boat" {
   tab = open_game()
   for key in ["ctrl+l", "meta+r", "alt+d", "7", "left"] { tab.press(key) }
@@ -74,6 +93,18 @@ test "each mistake is explained" {
   type_keys(tab, "<on on ")
   expect advice(tab) == "You’ve already used “on” on this voyage."
   expect logbook(tab) == ["sail +10", "on +3"]
+}
+
+test "a dead end is pointed out, then refused, and forgotten once it's backed out of" {
+  tab = open_game()
+  type_keys(tab, "zx")
+  expect gauges(tab) == "2/39 0/3 0/3 5/5 0"
+  expect advice(tab) == "No listed word starts with “zx”. Press Backspace."
+  type_keys(tab, " ")
+  expect advice(tab) == "“zx” isn’t in the word list."
+  type_keys(tab, "<<<")
+  expect gauges(tab) == "0/39 0/3 0/3 5/5 0"
+  expect advice(tab) == "Type a word to set off. Make letter 4 tall for a lantern."
 }
 
 test "the keys on the screen sail the boat, and leave Enter to the game" {

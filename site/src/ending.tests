@@ -1,6 +1,8 @@
 // app.tests has a sketch of the tunnel that these sail.
 import test_tabs { BoundingBox, BrowserTab, css, wait }
-import ./player { caption, diggers_words, gauges, open_game, own_words, type_keys }
+import ./player {
+  caption, diggers_words, gauges, hold, open_game, own_words, type_keys, with_locks,
+}
 
 with test_tabs
 
@@ -14,6 +16,15 @@ test "arriving shows the score, the stars, and the words that were hidden until 
   expect tab.texts(css(".awards .earned")) == ["Got through", "Not one knock"]
   expect tab.texts(css("blockquote")) == [diggers_words.trim()]
   expect tab.is_visible("That scores 238. You’re 44 behind.")
+}
+
+test "a screen reader is told which stars were missed" {
+  set_time_limit(120s)
+  tab = open_game()
+  type_keys(tab, "b<{own_words}")
+  expect tab.is_visible("Daylight! You scored 194.") and tab.count(css(".earned")) == 1
+  expect tab.texts(css(".awards li"))
+    == ["Got through", "Missed: Not one knock", "Missed: Every lantern and coin"]
 }
 
 test "the diggers can be matched, or beaten with longer words" {
@@ -38,6 +49,28 @@ test "Enter goes on to the next tunnel, but not when it's pressed twice in a hur
   wait(1s)
   tab.press("enter")
   expect tab.is_visible("Miller’s Arch") and tab.address() == "/?tunnel=miller"
+}
+
+test "an Enter that finishes the last word doesn't go on, however long it's held" {
+  set_time_limit(120s)
+  tab = open_game()
+  type_keys(tab, diggers_words.trim())
+  hold(tab, "enter", between_repeats: 375ms)
+  expect tab.is_visible("Daylight! You scored 238.")
+  tab.press("enter")
+  expect caption(tab) == "Miller’s Arch" and gauges(tab).starts_with("0/39 ")
+}
+
+test "Enter leaves a wreck up at first, and then tries again with a new hull and new hints" {
+  set_time_limit(120s)
+  tab = open_game(address: with_locks)
+  type_keys(tab, "so ?b<b<b<b<b")
+  tab.press("enter")
+  expect tab.is_visible("Glug, glug, glug.") and gauges(tab) == "2/39 0/3 0/3 0/5 3"
+  wait(1s)
+  tab.press("enter")
+  expect caption(tab) == "Duckling Cut with locks" and gauges(tab) == "0/39 0/3 0/3 5/5 0"
+  expect tab.is_visible("Hint (3)")
 }
 
 // Clicks whatever is now in the middle of the box, as someone would who isn't looking.

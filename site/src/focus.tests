@@ -1,6 +1,6 @@
 // Whether a key goes to the voyage, or to a button or a dialog.
 import test_tabs { BrowserTab, css, role, wait }
-import ./player { caption, diggers_words, gauges, logbook, open_game, type_keys }
+import ./player { caption, diggers_words, gauges, hold, logbook, open_game, type_keys }
 
 with test_tabs
 
@@ -90,18 +90,6 @@ test "a button that's reached by Tab keeps the focus, and gets it back from its 
   expect tab.attribute(role(:button, "Sound"), "aria-pressed") == "false"
 }
 
-// A real key waits about half a second before it repeats.
-fn hold(tab: BrowserTab, key: Str) {
-  tab.key_down(key)
-  wait(500ms)
-  for _ in 0..4 {
-    tab.key_repeat(key)
-    wait(30ms)
-  }
-
-  tab.key_up(key)
-}
-
 test "holding Esc to close a dialog keeps the word, and the next Esc drops it" {
   set_time_limit(120s)
   tab = open_game()
@@ -127,4 +115,17 @@ test "a key that's held to close any dialog does nothing more, to the voyage or 
   hold(tab, key)
   expect not is_dialog_open(tab) and (gauges(tab), logbook(tab)) == shown
   expect tab.is_focused(if is_by_tab { button } else { css("#game") })
+}
+
+test "an Esc that hides a tooltip keeps the word, and the next Esc drops it" {
+  set_time_limit(120s)
+  tab = open_game()
+  type_keys(tab, "so me")
+  tab.hover("How to play")
+  wait(1s)
+  expect tab.is_visible(role(:tooltip))
+  tab.press("escape")
+  expect not tab.is_visible(role(:tooltip)) and gauges(tab) == "4/39 0/3 0/3 5/5 3"
+  tab.press("escape")
+  expect gauges(tab) == "2/39 0/3 0/3 5/5 3"
 }

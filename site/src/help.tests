@@ -37,6 +37,17 @@ test "the word list can be searched without moving the boat" {
   expect gauges(tab) == "0/39 0/3 0/3 5/5 0"
 }
 
+test "the search shows up to 30 matches, and counts the rest" {
+  tab = open_game()
+  tab.click("How to play")
+  tab.type(css("input"), "sun")
+  all = tab.texts(css(".matches"))[0]
+  expect all.starts_with("sun, ") and all.ends_with(", sunup") and all.words().list().size == 30
+  tab.type(css("input"), "bat")
+  first_30 = tab.texts(css(".matches"))[0]
+  expect first_30.starts_with("bat, batch,") and first_30.ends_with("battling, and 1 more")
+}
+
 test "the search finds a word's proper spelling, and no other" {
   tab = open_game()
   tab.click("How to play")

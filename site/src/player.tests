@@ -1,5 +1,5 @@
 // What page tests do with a tab, and read back from it.
-import test_tabs { BrowserTab, css, open_blank_tab, open_tab }
+import test_tabs { BrowserTab, css, open_blank_tab, open_tab, wait }
 
 // Two ways through the first tunnel. The second misses one lantern and one coin.
 pub const diggers_words = "a little grey duck paddles under the low bridge "
@@ -37,6 +37,18 @@ pub fn type_keys(tab: BrowserTab, keys: Str) {
       else => "{key}"
     })
   }
+}
+
+// Holds a key down through four repeats. A real one waits about half a second before the first.
+pub fn hold(tab: BrowserTab, key: Str, between_repeats: Duration = 30ms) {
+  tab.key_down(key)
+  wait(500ms)
+  for _ in 0..4 {
+    tab.key_repeat(key)
+    wait(between_repeats)
+  }
+
+  tab.key_up(key)
 }
 
 // A key on the screen, where < is Backspace and ? is Hint.
