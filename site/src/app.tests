@@ -1,9 +1,3 @@
-// These tests sail Duckling Cut, which is carved around "a little grey duck paddles under the low
-// bridge". Here # is rock, L is a lantern and C is a coin.
-//
-//     column  0         10        20        30
-//     roof    #.#L..#####.##......##..L.....L........
-//     bed     ....###.##C####C#....##.......#######C#
 import test_tabs { css }
 import ./player { advice, gauges, logbook, open_game, type_keys }
 

@@ -1,6 +1,6 @@
 // The best that's shown by the open tunnel's name.
 import test_tabs { css, wait }
-import ./player { caption, diggers_words, open_game, type_keys }
+import ./player { caption, diggers_words, open_game, pick, plain_address, store_bests, type_keys }
 
 with test_tabs
 
@@ -30,16 +30,14 @@ test "a past day's tunnel shows its best when its link is opened again" {
   type_keys(tab, "before shy geese yawned amid rusty gates ")
   tab.visit("/?tunnel=2027-01-07")
   expect caption(tab) == "Daily tunnel 2027-01-07 ★★★ Best 428"
-  tab.click("Tunnels")
-  tab.click(css("b", text: "Today’s tunnel"))
+  pick(tab, "Today’s tunnel")
   expect caption(tab) == "Daily tunnel 2027-03-01"
 }
 
 test "an old best shows until an arrival betters it, and doesn't follow to the next tunnel" {
   set_time_limit(120s)
-  tab = open_game(address: "/?tunnel=duckling")
-  bests = `"duckling":{"score":99,"stars":1},"miller":{"score":150,"stars":2}`
-  tab.store(:local, "records", `{"bests":{` + bests + `}}`)
+  tab = open_game(address: plain_address)
+  store_bests(tab, [("duckling", 99, 1), ("miller", 150, 2)])
   tab.reload()
   expect caption(tab) == "Duckling Cut ★☆☆ Best 99"
   expect tab.name_of(css("hgroup .stars")) == "1 star"

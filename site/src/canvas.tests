@@ -1,6 +1,7 @@
-// Reads the picture back, pixel by pixel. app.tests has a sketch of the tunnel that these sail.
+// Reads the picture back, pixel by pixel. player.tests has a sketch of the tunnel. Columns here
+// count from 0, as the scene's do, so each is one less than its length in the sketch.
 import test_tabs { BrowserTab, TestColor, css, wait }
-import ./player { open_by_touch, open_game, small_phones, switch_locks, type_keys, with_locks }
+import ./player { locks_address, open_by_touch, open_game, small_phones, switch_locks, type_keys }
 import ./scene/motion { looking_ahead }
 import ./scene/world { Camera, deep_bed, left_of, middle_of, vault_top }
 
@@ -170,9 +171,9 @@ fn Sight.gates(self, first: Int, count: Int) -> Text {
 test "gates are drawn in their columns, open once they're passed, and shut on backing out" {
   set_time_limit(120s)
   expect look_after("nor", 2).gates(3, 15) == "..............."
-  expect look_after("nor", 2, address: with_locks).gates(3, 15) == "..^.........v.."
-  expect look_after("normal ", 5, address: with_locks).gates(3, 15) == "..o.........v.."
-  expect look_after("normal <<", 4, address: with_locks).gates(3, 15) == "..^.........v.."
+  expect look_after("nor", 2, address: locks_address).gates(3, 15) == "..^.........v.."
+  expect look_after("normal ", 5, address: locks_address).gates(3, 15) == "..o.........v.."
+  expect look_after("normal <<", 4, address: locks_address).gates(3, 15) == "..^.........v.."
 }
 
 test "gates come and go as Locks is switched, and one that's behind the boat is open" {
@@ -189,7 +190,7 @@ test "gates come and go as Locks is switched, and one that's behind the boat is 
 test "on a small phone, a gate's arrow, number and prize all show" {
   set_time_limit(300s)
   (width, height) = small_phones[each(0..small_phones.size)]
-  tab = open_by_touch(address: with_locks)
+  tab = open_by_touch(address: locks_address)
   tab.resize(width, height, pixel_ratio: 2.0)
   type_keys(tab, "a little gr")
   wait(3s)
@@ -216,7 +217,7 @@ fn Sight.map_gate(self, column: Int) -> Text {
 test "the map has an arrow for each gate that's shut, and still has the prizes at gates" {
   set_time_limit(120s)
   (keys, boat_column, arrows) = each(("", -1, "^v^^"), ("normal room", 9, ".v^^"))
-  sight = look_after(keys, boat_column, address: with_locks)
+  sight = look_after(keys, boat_column, address: locks_address)
   expect [5, 15, 24, 33].map(column => sight.map_gate(column)).join("") == arrows
   expect is_amber(sight.map_color(5, 5.0, x: -5.5))
   expect is_teal(sight.map_color(15, 24.0)) and is_amber(sight.map_color(24, 6.0))
@@ -224,8 +225,8 @@ test "the map has an arrow for each gate that's shut, and still has the prizes a
 
 test "a bump shows its letter in pale blue, where a knock's is red" {
   set_time_limit(120s)
-  bumped = look_after("annivn", 4, address: with_locks).color(5, -11.0, -12.0)
+  bumped = look_after("annivn", 4, address: locks_address).color(5, -11.0, -12.0)
   expect bumped.b > 220 and bumped.r < 190
-  knocked = look_after("annivp", 4, address: with_locks).color(5, -12.0, -12.0)
+  knocked = look_after("annivp", 4, address: locks_address).color(5, -12.0, -12.0)
   expect knocked.r > 240 and knocked.b < 130
 }

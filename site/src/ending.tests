@@ -1,7 +1,6 @@
-// app.tests has a sketch of the tunnel that these sail.
 import test_tabs { BoundingBox, BrowserTab, css, wait }
 import ./player {
-  caption, diggers_words, gauges, hold, open_game, own_words, type_keys, with_locks,
+  caption, diggers_words, gauges, hold, locks_address, open_game, own_words, type_keys,
 }
 
 with test_tabs
@@ -63,7 +62,7 @@ test "an Enter that finishes the last word doesn't go on, however long it's held
 
 test "Enter leaves a wreck up at first, and then tries again with a new hull and new hints" {
   set_time_limit(120s)
-  tab = open_game(address: with_locks)
+  tab = open_game(address: locks_address)
   type_keys(tab, "so ?b<b<b<b<b")
   tab.press("enter")
   expect tab.is_visible("Glug, glug, glug.") and gauges(tab) == "2/39 0/3 0/3 0/5 3"

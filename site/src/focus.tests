@@ -1,10 +1,11 @@
 // Whether a key goes to the voyage, or to a button or a dialog.
 import test_tabs { BrowserTab, css, role, wait }
-import ./player { caption, diggers_words, gauges, hold, logbook, open_game, type_keys }
+import ./player {
+  caption, diggers_words, gauges, hold, is_dialog_open, logbook, open_game, plain_address,
+  type_keys,
+}
 
 with test_tabs
-
-fn is_dialog_open(tab: BrowserTab) -> Bool { tab.count(css("dialog")) > 0 }
 
 // Presses Tab until the button has the focus.
 fn tab_to(tab: BrowserTab, button: Str) {
@@ -52,7 +53,7 @@ test "after any button in the header is clicked or tapped, Enter and Space are t
   (is_tap, way, key) =
     each((false, "escape", "enter"), (true, "Close", "enter"), (false, "Close", "space"))
   was_tabbed = each(false, true)
-  tab = open_game(address: "/?tunnel=duckling")
+  tab = open_game(address: plain_address)
   for button in names_of(tab, "#game > header button") {
     type_keys(tab, "<<<so")
     if was_tabbed { tab_to(tab, "Sound") }

@@ -1,6 +1,6 @@
 // The rules' own tests run as native code. These check that the browser digs the same tunnels.
 import test_tabs { BrowserTab, css, open_blank_tab, wait }
-import ./player { gauges, open_game, type_keys }
+import ./player { bests_json, open_game, pick, stored_bests, type_keys }
 import ./rules/advice { describe_ahead }
 import ./rules/destination { Destination }
 import ./rules/score { diggers_score }
@@ -22,8 +22,7 @@ test "a link opens the tunnel that its id names, and the best is saved under tha
     voyage.finish_word()
   }
 
-  best = `{"score":` + "{diggers_score(voyage.tunnel).total()}" + `,"stars":3}`
-  expect tab.stored(:local, "records") == `{"bests":{"` + id + `":` + best + `}}`
+  expect stored_bests(tab) == bests_json([(id, diggers_score(voyage.tunnel).total(), 3)])
   wait(1s)
   tab.click("Share")
   expect (tab.copied() else "").ends_with("/?tunnel={id}")
@@ -35,8 +34,7 @@ test "today's tunnel goes by the player's own date" {
   tab = open_blank_tab()
   tab.set_time_zone(zone)
   tab.visit("/")
-  tab.click("Tunnels")
-  tab.click(css("b", text: "Today’s tunnel"))
+  pick(tab, "Today’s tunnel")
   expect linked_id(tab) == date
 }
 
@@ -45,8 +43,7 @@ test "each uncharted tunnel is drawn afresh, but starting over keeps it" {
   tab = open_game()
   var ids = Set<Text>()
   for _ in 0..3 {
-    tab.click("Tunnels")
-    tab.click("An uncharted tunnel")
+    pick(tab, "An uncharted tunnel")
     id = linked_id(tab)
     tab.click("Start over")
     expect linked_id(tab) == id and tab.is_visible("Uncharted no. {id}")

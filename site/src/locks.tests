@@ -1,15 +1,15 @@
-// Duckling Cut with locks has tall gates in columns 6, 25 and 34, and a deep one in 16, counting
-// from 1. app.tests has a sketch of its rock and prizes.
+// Sailing a tunnel that has gates.
 import test_tabs { css, wait }
 import ./player {
-  advice, caption, diggers_words, gauges, open_game, type_keys, undimmed_keys, with_locks,
+  advice, caption, diggers_words, gauges, locks_address, open_game, store_bests, type_keys,
+  undimmed_keys,
 }
 import ./rules/canal { Stop, inscription }
 
 with test_tabs
 
 test "a bump costs no hull, but rock in a gate's column does" {
-  tab = open_game(address: with_locks)
+  tab = open_game(address: locks_address)
   type_keys(tab, "anniversaries ")
   expect gauges(tab) == "5/39 0/3 0/3 5/5 0"
   expect advice(tab) == "Bump! The gate needs a tall letter. Press Backspace."
@@ -22,7 +22,7 @@ test "a bump costs no hull, but rock in a gate's column does" {
 
 test "the advice, the keys, a hint and the description all lead through a gate" {
   set_time_limit(120s)
-  tab = open_game(address: with_locks)
+  tab = open_game(address: locks_address)
   type_keys(tab, "a ")
   expect advice(tab)
     == "4,413 words fit. Make letter 3 tall for a lantern, and letter 5 tall for the gate."
@@ -40,7 +40,7 @@ test "the advice, the keys, a hint and the description all lead through a gate" 
 }
 
 test "backing out of a gate shuts it again" {
-  tab = open_game(address: with_locks)
+  tab = open_game(address: locks_address)
   type_keys(tab, "normal ")
   expect gauges(tab) == "6/39 0/3 0/3 5/5 21"
   type_keys(tab, "<<")
@@ -62,7 +62,7 @@ test "a gate in the last column has to be opened too" {
 
 test "a reload, Start over, Try again and Sail it again all keep the locks" {
   set_time_limit(240s)
-  tab = open_game(address: with_locks)
+  tab = open_game(address: locks_address)
   tab.reload()
   expect caption(tab) == "Duckling Cut with locks"
   expect tab.is_visible("Any words will do, if they clear the rock and the gates.")
@@ -71,7 +71,7 @@ test "a reload, Start over, Try again and Sail it again all keep the locks" {
     type_keys(tab, keys)
     wait(1s)
     tab.click(button)
-    expect tab.address() == with_locks and gauges(tab) == "0/39 0/3 0/3 5/5 0"
+    expect tab.address() == locks_address and gauges(tab) == "0/39 0/3 0/3 5/5 0"
     expect advice(tab).ends_with("letter 6 tall for the gate.")
   }
 }
@@ -84,14 +84,13 @@ test "locks are ignored unless a real tunnel is named" {
 test "the end of the canal leads to locks, and so does the next visit" {
   set_time_limit(240s)
   tab = open_game()
-  bests = Stop.all[..11].map(stop => `"` + stop.name + `":{"score":1,"stars":1}`).join(",")
-  tab.store(:local, "records", `{"bests":{` + bests + `}}`)
+  store_bests(tab, Stop.all[..11].map(stop => ("{stop.name}", 1, 1)))
   tab.reload()
   expect caption(tab) == "The Long Dark"
   type_keys(tab, "{inscription(:dark)} ")
   wait(1s)
   tab.click("Next tunnel")
-  expect caption(tab) == "Duckling Cut with locks" and tab.address() == with_locks
+  expect caption(tab) == "Duckling Cut with locks" and tab.address() == locks_address
   tab.visit("/")
   expect caption(tab) == "Duckling Cut with locks"
 }
@@ -109,8 +108,7 @@ test "an uncharted tunnel with locks follows the last on the canal with locks" {
 test "a visit opens the first tunnel without locks once all are finished both ways" {
   tab = open_game()
   ids = Stop.all.flat_map(stop => ["{stop.name}", "locks/{stop.name}"])
-  bests = ids.map(id => `"` + id + `":{"score":1,"stars":1}`).join(",")
-  tab.store(:local, "records", `{"bests":{` + bests + `}}`)
+  store_bests(tab, ids.map(id => (id, 1, 1)))
   tab.reload()
   expect caption(tab) == "Duckling Cut ★☆☆ Best 1"
 }

@@ -1,6 +1,8 @@
 // A player sees the tunnel and every key at the same time. canvas.tests reads the tunnel back.
 import test_tabs { BoundingBox, BrowserTab, css }
-import ./player { advice, diggers_words, gauges, open_by_touch, small_phones, tap_out, type_keys }
+import ./player {
+  advice, diggers_words, gauges, open_by_touch, small_phones, store_bests, tap_out, type_keys,
+}
 
 with test_tabs
 
@@ -74,7 +76,7 @@ fn expect_in_view_everywhere(tab: BrowserTab, parts: Str) -> List<BoundingBox> {
 fn open_with_full_header(day: Str = "2027-01-07", has_locks: Bool = false) -> BrowserTab {
   (locks, id) = if has_locks { ("&locks=on", "locks/{day}") } else { ("", "{day}") }
   tab = open_by_touch(address: "/?tunnel={day}{locks}")
-  tab.store(:local, "records", `{"bests":{"` + id + `":{"score":888,"stars":3}}}`)
+  store_bests(tab, [(id, 888, 3)])
   expect tab.is_visible("★★★ Best 888")
   tab
 }

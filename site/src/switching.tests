@@ -1,14 +1,13 @@
-// Switching Locks on the way. locks.tests says where the gates of Duckling Cut stand.
+// Switching Locks on the way.
 import clock { FakeClock }
 import test_tabs { BrowserTab, css, wait }
 import ./player {
-  advice, caption, diggers_words, gauges, logbook, open_game, switch_locks, type_keys,
-  undimmed_keys, with_locks,
+  advice, bests_json, caption, diggers_words, entry, gauges, is_dialog_open, locks_address, logbook,
+  marked_entry, open_game, pick, plain_address, store_bests, stored_bests, switch_locks, type_keys,
+  undimmed_keys,
 }
 
 with test_tabs
-
-const without_locks = "/?tunnel=duckling"
 
 fn caption_at(tab: BrowserTab, address: Str) -> Text {
   tab.visit(address)
@@ -17,14 +16,14 @@ fn caption_at(tab: BrowserTab, address: Str) -> Text {
 
 test "a voyage carries on when the gates go, and its result counts without locks" {
   set_time_limit(240s)
-  tab = open_game(address: with_locks)
+  tab = open_game(address: locks_address)
   type_keys(tab, "a little grey du")
   expect gauges(tab) == "13/39 1/3 1/3 5/5 72"
   switch_locks(tab)
-  expect tab.count(css("dialog")) == 0 and tab.is_focused(css("#game"))
+  expect not is_dialog_open(tab) and tab.is_focused(css("#game"))
   expect gauges(tab) == "13/39 1/3 1/3 5/5 72"
     and logbook(tab) == ["a +1", "little +21", "grey +10"]
-  expect caption(tab) == "Duckling Cut" and tab.address() == without_locks
+  expect caption(tab) == "Duckling Cut" and tab.address() == plain_address
   expect advice(tab) == "54 words fit. Make letter 5 deep for a coin."
 
   type_keys(tab, "ck swims near some warm canoes on ")
@@ -33,12 +32,12 @@ test "a voyage carries on when the gates go, and its result counts without locks
   wait(1s)
   tab.click("Next tunnel")
   expect caption(tab) == "Miller’s Arch" and tab.address() == "/?tunnel=miller"
-  expect caption_at(tab, with_locks) == "Duckling Cut with locks"
+  expect caption_at(tab, locks_address) == "Duckling Cut with locks"
 }
 
 test "a bumped boat is freed when the gates go, without the letter that bumped" {
   set_time_limit(120s)
-  tab = open_game(address: with_locks)
+  tab = open_game(address: locks_address)
   type_keys(tab, "anniversaries")
   expect gauges(tab) == "5/39 0/3 0/3 5/5 0" and advice(tab).starts_with("Bump!")
   switch_locks(tab)
@@ -53,7 +52,7 @@ test "a voyage carries on when the gates come, and its result counts with locks"
   type_keys(tab, "a little grey duck ")
   switch_locks(tab)
   expect gauges(tab) == "15/39 1/3 1/3 5/5 82"
-  expect caption(tab) == "Duckling Cut with locks" and tab.address() == with_locks
+  expect caption(tab) == "Duckling Cut with locks" and tab.address() == locks_address
   expect advice(tab) == "2,101 words fit. Make letter 1 deep for the gate."
   expect undimmed_keys(tab) == "gjpqy"
   type_keys(tab, "t")
@@ -64,15 +63,15 @@ test "a voyage carries on when the gates come, and its result counts with locks"
   wait(1s)
   tab.click("Share")
   lines = (tab.copied() else "").lines()
-  expect lines[1] == "Duckling Cut with locks: 238 ★★★" and lines[2].ends_with(with_locks)
+  expect lines[1] == "Duckling Cut with locks: 238 ★★★" and lines[2].ends_with(locks_address)
   tab.click("Sail it again")
-  expect caption(tab) == "Duckling Cut with locks ★★★ Best 238" and tab.address() == with_locks
-  expect caption_at(tab, without_locks) == "Duckling Cut"
+  expect caption(tab) == "Duckling Cut with locks ★★★ Best 238" and tab.address() == locks_address
+  expect caption_at(tab, plain_address) == "Duckling Cut"
 }
 
 test "switching gives back no knock or hint, and a knocked boat stays stuck" {
   set_time_limit(240s)
-  tab = open_game(address: with_locks)
+  tab = open_game(address: locks_address)
   type_keys(tab, "b?b")
   hinted = tab.texts(css(".hint b"))
   expect hinted.size == 3
@@ -95,9 +94,7 @@ test "the open tunnel is marked with either setting, and picking another starts 
   expect tab.texts(css("[aria-current] b")) == ["1. Duckling Cut"]
   tab.click("Close")
   expect gauges(tab) == "2/39 0/3 0/3 5/5 3" and caption(tab) == "Duckling Cut"
-  tab.click("Tunnels")
-  tab.click("Locks")
-  tab.click(css("b", text: "2. Miller’s Arch"))
+  pick(tab, "2. Miller’s Arch", flip_locks: true)
   expect gauges(tab) == "0/39 0/3 0/3 5/5 0" and caption(tab) == "Miller’s Arch with locks"
 }
 
@@ -116,8 +113,7 @@ test "switching after an arrival or a wreck starts afresh" {
 test "today's tunnel can be switched again and again, and a reload keeps only the setting" {
   set_time_limit(120s)
   tab = open_game()
-  tab.click("Tunnels")
-  tab.click(css("b", text: "Today’s tunnel"))
+  pick(tab, "Today’s tunnel")
   type_keys(tab, "so ")
   for _ in 0..3 { switch_locks(tab) }
   title = caption(tab)
@@ -129,21 +125,22 @@ test "today's tunnel can be switched again and again, and a reload keeps only th
 
 test "switching saves nothing, even a Space from the end, and shows each setting's best" {
   set_time_limit(240s)
-  tab = open_game(address: without_locks)
-  bests = `{"bests":{"duckling":{"score":7,"stars":1},"locks/duckling":{"score":9,"stars":2}}}`
-  tab.store(:local, "records", bests)
+  tab = open_game(address: plain_address)
+  bests: List<(Text, Int, Int)> = [("duckling", 7, 1), ("locks/duckling", 9, 2)]
+  store_bests(tab, bests)
   type_keys(tab, diggers_words.trim())
   switch_locks(tab)
   expect caption(tab) == "Duckling Cut with locks ★★☆ Best 9"
   switch_locks(tab)
   expect caption(tab) == "Duckling Cut ★☆☆ Best 7"
-  expect advice(tab) == "Press Space to finish “bridge”." and tab.stored(:local, "records") == bests
-  expect caption_at(tab, with_locks) == "Duckling Cut with locks ★★☆ Best 9"
+  expect advice(tab) == "Press Space to finish “bridge”."
+  expect stored_bests(tab) == bests_json(bests)
+  expect caption_at(tab, locks_address) == "Duckling Cut with locks ★★☆ Best 9"
 }
 
 test "locks stay off past a gate that wasn't opened, until the boat backs up as it's told" {
   set_time_limit(120s)
-  tab = open_game(address: with_locks)
+  tab = open_game(address: locks_address)
   type_keys(tab, "b<annive")
   switch_locks(tab)
   type_keys(tab, "ers")
@@ -151,8 +148,8 @@ test "locks stay off past a gate that wasn't opened, until the boat backs up as 
   expect advice(tab)
     == "Locks stay off: the gate at length 6 needs a tall letter. Back up to length 5, and switch again."
   expect gauges(tab) == "8/39 0/3 0/3 4/5 0"
-  expect caption(tab) == "Duckling Cut" and tab.address() == without_locks
-  expect tab.count(css("dialog")) == 0 and tab.is_focused(css("#game"))
+  expect caption(tab) == "Duckling Cut" and tab.address() == plain_address
+  expect not is_dialog_open(tab) and tab.is_focused(css("#game"))
 
   type_keys(tab, "<<<")
   switch_locks(tab)
@@ -176,9 +173,7 @@ test "an uncharted tunnel is dug afresh, even from an uncharted one" {
   tab = open_game(address: "/?tunnel=7")
   type_keys(tab, "so ")
   expect caption(tab) == "Uncharted no. 7"
-  tab.click("Tunnels")
-  tab.click("Locks")
-  tab.click("An uncharted tunnel")
+  pick(tab, "An uncharted tunnel", flip_locks: true)
   expect gauges(tab).starts_with("0/") and caption(tab).ends_with(" with locks")
 }
 
@@ -211,11 +206,10 @@ test "an uncharted tunnel is in the list while it's open, and can be switched on
   tab.click("Locks")
   expect tab.texts(css("[aria-current] small")) == ["☆☆☆"]
   expect tab.count(css("[aria-current] .gate")) > 0
-  tab.click(css("b", text: "Uncharted no. 1"))
+  tab.click(entry("Uncharted no. 1"))
   expect gauges(tab).starts_with("0/74 ") and caption(tab) == "Uncharted no. 1 with locks"
 
-  tab.click("Tunnels")
-  tab.click(css("b", text: "1. Duckling Cut"))
+  pick(tab, "1. Duckling Cut")
   tab.click("Tunnels")
   expect entries(tab) == (usual_entries, ["1. Duckling Cut"])
 }
@@ -238,8 +232,7 @@ test "today's tunnel stays in the list after midnight"
     with Clock = FakeClock { ms: near_midnight } {
   set_time_limit(120s)
   tab = open_game()
-  tab.click("Tunnels")
-  tab.click(css("b", text: "Today’s tunnel"))
+  pick(tab, "Today’s tunnel")
   type_keys(tab, "so ")
   tab.click("Tunnels")
   expect entries(tab) == (usual_entries, ["Today’s tunnel"])
@@ -263,8 +256,8 @@ test "any kind of tunnel is marked once, and picking it with either setting keep
   type_keys(tab, "so a")
   shown = tab.screen()
   tab.click("Tunnels")
-  expect tab.count(css("[aria-current]")) == 1
-  tab.click(css("[aria-current]"))
+  expect tab.count(marked_entry()) == 1
+  tab.click(marked_entry())
   expect tab.screen() == shown
   switch_locks(tab)
   expect gauges(tab).starts_with("3/") and tab.address() == "/?tunnel={id}&locks=on"

@@ -1,4 +1,4 @@
-// Typing on the screen's keyboard with more than one finger. app.tests has a sketch of the tunnel.
+// Typing on the screen's keyboard with more than one finger.
 import test_tabs { BrowserTab, css, wait }
 import ./player {
   caption, diggers_words, gauges, logbook, open_by_touch, screen_key, tap_out, type_keys,

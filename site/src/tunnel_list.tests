@@ -1,7 +1,7 @@
 import test_tabs { BrowserTab, css, wait }
 import ./player {
-  caption, diggers_words, gauges, logbook, open_game, own_words, type_keys, unfinished_words,
-  with_locks,
+  caption, diggers_words, entry, gauges, is_dialog_open, locks_address, logbook, marked_entry,
+  open_game, own_words, pick, plain_address, store_bests, stored_bests, type_keys, unfinished_words,
 }
 
 with test_tabs
@@ -28,8 +28,8 @@ test "the best voyage is remembered, and the next visit starts at the next tunne
 
 test "a best from an earlier visit outlasts a worse voyage" {
   set_time_limit(120s)
-  tab = open_game(address: "/?tunnel=duckling")
-  tab.store(:local, "records", `{"bests":{"duckling":{"score":300,"stars":1}}}`)
+  tab = open_game(address: plain_address)
+  store_bests(tab, [("duckling", 300, 1)])
   tab.reload()
   type_keys(tab, own_words)
   expect first_records(tab) == ["★★☆ Best 300", "☆☆☆"]
@@ -53,7 +53,7 @@ test "a best outlasts the save of a tab that arrived too soon to have seen it" {
   set_time_limit(120s)
   tab = open_game()
   type_keys(tab, diggers_words)
-  tab.store(:local, "records", `{"bests":{"miller":{"score":228,"stars":3}}}`)
+  store_bests(tab, [("miller", 228, 3)])
   tab.reload()
   expect first_records(tab) == ["★★★ Best 238", "★★★ Best 228"]
 }
@@ -61,11 +61,11 @@ test "a best outlasts the save of a tab that arrived too soon to have seen it" {
 // Local storage has no lock, and a browser that's killed puts back what it held a while before.
 test "every result still counts after local storage is set back, emptied or damaged" {
   set_time_limit(240s)
-  tab = open_game(address: "/?tunnel=duckling")
+  tab = open_game(address: plain_address)
 
   // The first voyage has the better score, and the second has more stars.
   type_keys(tab, "b<sailors swap swamp universally withdrawing a ")
-  earlier = tab.stored(:local, "records")
+  earlier = stored_bests(tab)
   tab.click("Start over")
   type_keys(tab, diggers_words)
 
@@ -81,7 +81,7 @@ test "every result still counts after local storage is set back, emptied or dama
 test "a wreck leaves no record" {
   tab = open_game()
   type_keys(tab, "so b<b<b<b<b ")
-  expect tab.stored(:local, "records") is none
+  expect stored_bests(tab) is none
 }
 
 test "Esc and Start over don't save an unfinished voyage's score" {
@@ -114,7 +114,7 @@ test "nothing else that's done short of arriving saves a score, and nor does a w
 
 test "records that can't be read are treated as none" {
   tab = open_game()
-  tab.store(:local, "records", `{"bests":{"duckling":{"score":1,"stars":9}}}`)
+  store_bests(tab, [("duckling", 1, 9)])
   tab.reload()
   expect first_records(tab) == ["☆☆☆", "☆☆☆"]
 }
@@ -122,23 +122,17 @@ test "records that can't be read are treated as none" {
 test "picking a tunnel in the middle of a word starts afresh, and gives the keys back" {
   tab = open_game()
   type_keys(tab, "sail op")
-  tab.click("Tunnels")
-  tab.click(css("b", text: "3. Heron’s Gap"))
+  pick(tab, "3. Heron’s Gap")
   expect tab.address() == "/?tunnel=heron" and gauges(tab) == "0/47 0/3 0/4 5/5 0"
   type_keys(tab, " one ")
   expect logbook(tab) == ["one +6"]
-}
-
-fn pick(tab: BrowserTab, name: Str) {
-  tab.click("Tunnels")
-  tab.click(css("b", text: name))
 }
 
 test "picking the tunnel that you're in only closes the list" {
   tab = open_game()
   type_keys(tab, "a little gr")
   pick(tab, "1. Duckling Cut")
-  expect gauges(tab) == "9/39 1/3 0/3 5/5 37" and tab.count(css("dialog")) == 0
+  expect gauges(tab) == "9/39 1/3 0/3 5/5 37" and not is_dialog_open(tab)
   type_keys(tab, "ey ")
   expect gauges(tab) == "11/39 1/3 1/3 5/5 72"
 }
@@ -175,15 +169,14 @@ test "keys don't reach the boat through the dialog" {
   type_keys(tab, "b<<")
   tab.press("escape")
   type_keys(tab, " ")
-  expect gauges(tab) == "2/39 0/3 0/3 5/5 3" and tab.count(css("dialog")) == 0
+  expect gauges(tab) == "2/39 0/3 0/3 5/5 3" and not is_dialog_open(tab)
 }
 
 test "a tunnel off the canal is the same after a reload" {
   (button, title) =
     each(("Today’s tunnel", "Daily tunnel "), ("An uncharted tunnel", "Uncharted no. "))
   tab = open_game()
-  tab.click("Tunnels")
-  tab.click(css("b", text: button))
+  pick(tab, button)
   ahead = tab.name_of(css("canvas"))
   tab.reload()
   expect tab.has_text(css("hgroup"), title) and tab.name_of(css("canvas")) == ahead
@@ -197,8 +190,8 @@ fn first_entry(tab: BrowserTab) -> (Text, Int) {
 
 test "a tunnel has one best with locks and another without, and the switch shows each" {
   set_time_limit(240s)
-  tab = open_game(address: with_locks)
-  tab.store(:local, "records", `{"bests":{"duckling":{"score":238,"stars":3}}}`)
+  tab = open_game(address: locks_address)
+  store_bests(tab, [("duckling", 238, 3)])
   tab.reload()
   expect caption(tab) == "Duckling Cut with locks"
   type_keys(tab, "normal rooms sweep cinnamon boat canal boats on ")
@@ -213,13 +206,13 @@ test "a tunnel has one best with locks and another without, and the switch shows
     tab.reload()
   }
 
-  tab.visit("/?tunnel=duckling")
+  tab.visit(plain_address)
   expect caption(tab) == "Duckling Cut ★★★ Best 238"
 }
 
 test "two tabs in one tunnel, with locks and without, each save only their own best" {
   set_time_limit(240s)
-  (plain, locked) = (open_game(), open_game(address: with_locks))
+  (plain, locked) = (open_game(), open_game(address: locks_address))
   type_keys(plain, own_words.trim())
   type_keys(locked, diggers_words.trim())
   type_keys(plain, " ")
@@ -234,9 +227,9 @@ test "the switch leaves the voyage alone until a tunnel is picked, and then its 
   type_keys(tab, "annivers")
   expect gauges(tab) == "8/39 0/3 0/3 5/5 0" and caption(tab) == "Duckling Cut"
   tab.click("Tunnels")
-  expect tab.count(css("[aria-current]")) == 1
+  expect tab.count(marked_entry()) == 1
   tab.click("Locks")
-  expect tab.is_checked("Locks") and tab.count(css("[aria-current]")) == 1
+  expect tab.is_checked("Locks") and tab.count(marked_entry()) == 1
   tab.click("Close")
   expect gauges(tab) == "8/39 0/3 0/3 5/5 0" and caption(tab) == "Duckling Cut"
 
@@ -248,9 +241,9 @@ test "the switch leaves the voyage alone until a tunnel is picked, and then its 
   tab.press("escape")
   tab.click("Tunnels")
   tab.press_in("Locks", "space")
-  tab.click(css("b", text: "1. Duckling Cut"))
+  tab.click(entry("1. Duckling Cut"))
   expect gauges(tab) == "0/39 0/3 0/3 5/5 0" and caption(tab) == "Duckling Cut with locks"
-  expect tab.address() == with_locks
+  expect tab.address() == locks_address
 
   type_keys(tab, diggers_words)
   wait(1s)
@@ -263,24 +256,20 @@ test "the switch leaves the voyage alone until a tunnel is picked, and then its 
 }
 
 test "with locks, picking the open tunnel keeps the voyage, even if the switch is turned off" {
-  tab = open_game(address: with_locks)
+  tab = open_game(address: locks_address)
   type_keys(tab, "annive")
   shown = tab.screen()
   pick(tab, "1. Duckling Cut")
   expect tab.screen() == shown
-  tab.click("Tunnels")
-  tab.click("Locks")
-  tab.click(css("b", text: "1. Duckling Cut"))
-  expect gauges(tab) == "5/39 0/3 0/3 5/5 0" and tab.address() == "/?tunnel=duckling"
+  pick(tab, "1. Duckling Cut", flip_locks: true)
+  expect gauges(tab) == "5/39 0/3 0/3 5/5 0" and tab.address() == plain_address
 }
 
 test "a tunnel off the canal opens as the switch is set" {
   set_time_limit(120s)
   (button, has_locks) = (each("Today’s tunnel", "An uncharted tunnel"), each(false, true))
-  tab = open_game(address: if has_locks { "/" } else { with_locks })
-  tab.click("Tunnels")
-  tab.click("Locks")
-  tab.click(css("b", text: button))
+  tab = open_game(address: if has_locks { "/" } else { locks_address })
+  pick(tab, button, flip_locks: true)
   expect caption(tab).ends_with(" with locks") == has_locks
   expect tab.address().ends_with("&locks=on") == has_locks
 }
