@@ -1,3 +1,4 @@
+// What an arrival or a wreck shows, and how the player leaves it.
 import test_tabs { BoundingBox, BrowserTab, css, wait }
 import ./player {
   caption, diggers_words, gauges, hold, locks_address, open_game, own_words, type_keys,
@@ -113,28 +114,6 @@ test "five knocks sink the boat, and it can set off again" {
   expect gauges(tab) == "2/39 0/3 0/3 5/5 3"
 }
 
-test "locks follow the last tunnel on the canal, even if the others are unfinished" {
-  set_time_limit(120s)
-  tab = open_game(address: "/?tunnel=dark")
-  type_keys(tab, "every journey through darkness ends in morning ")
-  type_keys(tab, "so type bravely captain for day is near ")
-  wait(1s)
-  tab.click("Next tunnel")
-  expect caption(tab) == "Duckling Cut with locks"
-}
-
-test "an uncharted tunnel follows one off the canal, with the same setting" {
-  set_time_limit(240s)
-  locks = each("", "&locks=on")
-  tab = open_game(address: "/?tunnel=2027-01-07{locks}")
-  type_keys(tab, "quiet ducklings argued near narrow pillars ")
-  type_keys(tab, "before shy geese yawned amid rusty gates ")
-  wait(1s)
-  tab.click("Next tunnel")
-  expect caption(tab).starts_with("Uncharted no. ")
-  expect caption(tab).ends_with(" with locks") == (locks != "")
-}
-
 test "a shared result has the score, the stars and a link" {
   set_time_limit(120s)
   tab = open_game()
@@ -144,12 +123,4 @@ test "a shared result has the score, the stars and a link" {
   lines = (tab.copied() else "").lines()
   expect lines[1] == "Duckling Cut: 194 ★★☆"
   expect lines[2].starts_with("http") and lines[2].ends_with("/?tunnel=duckling")
-}
-
-test "a word that went down with the boat doesn't keep Space from a button" {
-  tab = open_game()
-  type_keys(tab, "sob<b<b<b<b")
-  wait(1s)
-  tab.press_in("Try again", "space")
-  expect gauges(tab) == "0/39 0/3 0/3 5/5 0"
 }

@@ -130,3 +130,21 @@ test "an Esc that hides a tooltip keeps the word, and the next Esc drops it" {
   tab.press("escape")
   expect gauges(tab) == "2/39 0/3 0/3 5/5 3"
 }
+
+test "keys don't reach the boat through the dialog" {
+  tab = open_game()
+  type_keys(tab, "so")
+  tab.click("Tunnels")
+  type_keys(tab, "b<<")
+  tab.press("escape")
+  type_keys(tab, " ")
+  expect gauges(tab) == "2/39 0/3 0/3 5/5 3" and not is_dialog_open(tab)
+}
+
+test "a word that went down with the boat doesn't keep Space from a button" {
+  tab = open_game()
+  type_keys(tab, "sob<b<b<b<b")
+  wait(1s)
+  tab.press_in("Try again", "space")
+  expect gauges(tab) == "0/39 0/3 0/3 5/5 0"
+}

@@ -1,5 +1,5 @@
 // The rules' own tests run as native code. These check that the browser digs the same tunnels.
-import test_tabs { BrowserTab, css, open_blank_tab, wait }
+import test_tabs { css, wait }
 import ./player { bests_json, open_game, pick, stored_bests, type_keys }
 import ./rules/advice { describe_ahead }
 import ./rules/destination { Destination }
@@ -7,8 +7,6 @@ import ./rules/score { diggers_score }
 import ./rules/voyage { Voyage }
 
 with test_tabs
-
-fn linked_id(tab: BrowserTab) -> Text { tab.address().replace("/?tunnel=", "") }
 
 test "a link opens the tunnel that its id names, and the best is saved under that id" {
   set_time_limit(120s)
@@ -28,27 +26,12 @@ test "a link opens the tunnel that its id names, and the best is saved under tha
   expect (tab.copied() else "").ends_with("/?tunnel={id}")
 }
 
-test "today's tunnel goes by the player's own date" {
-  // A test's clock starts at 09:00 UTC on 2027-03-01.
-  (zone, date) = each(("Europe/London", "2027-03-01"), ("Pacific/Honolulu", "2027-02-28"))
-  tab = open_blank_tab()
-  tab.set_time_zone(zone)
-  tab.visit("/")
-  pick(tab, "Today’s tunnel")
-  expect linked_id(tab) == date
-}
-
-test "each uncharted tunnel is drawn afresh, but starting over keeps it" {
-  set_time_limit(120s)
+test "a tunnel off the canal is the same after a reload" {
+  (button, title) =
+    each(("Today’s tunnel", "Daily tunnel "), ("An uncharted tunnel", "Uncharted no. "))
   tab = open_game()
-  var ids = Set<Text>()
-  for _ in 0..3 {
-    pick(tab, "An uncharted tunnel")
-    id = linked_id(tab)
-    tab.click("Start over")
-    expect linked_id(tab) == id and tab.is_visible("Uncharted no. {id}")
-    ids.add(id)
-  }
-
-  expect ids.size == 3
+  pick(tab, button)
+  ahead = tab.name_of(css("canvas"))
+  tab.reload()
+  expect tab.has_text(css("hgroup"), title) and tab.name_of(css("canvas")) == ahead
 }

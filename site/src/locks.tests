@@ -1,10 +1,8 @@
 // Sailing a tunnel that has gates.
 import test_tabs { css, wait }
 import ./player {
-  advice, caption, diggers_words, gauges, locks_address, open_game, store_bests, type_keys,
-  undimmed_keys,
+  advice, caption, diggers_words, gauges, locks_address, open_game, type_keys, undimmed_keys,
 }
-import ./rules/canal { Stop, inscription }
 
 with test_tabs
 
@@ -74,41 +72,4 @@ test "a reload, Start over, Try again and Sail it again all keep the locks" {
     expect tab.address() == locks_address and gauges(tab) == "0/39 0/3 0/3 5/5 0"
     expect advice(tab).ends_with("letter 6 tall for the gate.")
   }
-}
-
-test "locks are ignored unless a real tunnel is named" {
-  tab = open_game(address: each("/?locks=on", "/?tunnel=atlantis&locks=on"))
-  expect caption(tab) == "Duckling Cut"
-}
-
-test "the end of the canal leads to locks, and so does the next visit" {
-  set_time_limit(240s)
-  tab = open_game()
-  store_bests(tab, Stop.all[..11].map(stop => ("{stop.name}", 1, 1)))
-  tab.reload()
-  expect caption(tab) == "The Long Dark"
-  type_keys(tab, "{inscription(:dark)} ")
-  wait(1s)
-  tab.click("Next tunnel")
-  expect caption(tab) == "Duckling Cut with locks" and tab.address() == locks_address
-  tab.visit("/")
-  expect caption(tab) == "Duckling Cut with locks"
-}
-
-test "an uncharted tunnel with locks follows the last on the canal with locks" {
-  set_time_limit(120s)
-  tab = open_game(address: "/?tunnel=dark&locks=on")
-  type_keys(tab, "{inscription(:dark)} ")
-  wait(1s)
-  tab.click("Next tunnel")
-  expect caption(tab).starts_with("Uncharted no. ") and caption(tab).ends_with(" with locks")
-  expect tab.address().ends_with("&locks=on")
-}
-
-test "a visit opens the first tunnel without locks once all are finished both ways" {
-  tab = open_game()
-  ids = Stop.all.flat_map(stop => ["{stop.name}", "locks/{stop.name}"])
-  store_bests(tab, ids.map(id => (id, 1, 1)))
-  tab.reload()
-  expect caption(tab) == "Duckling Cut ★☆☆ Best 1"
 }

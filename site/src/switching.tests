@@ -1,5 +1,4 @@
 // Switching Locks on the way.
-import clock { FakeClock }
 import test_tabs { BrowserTab, css, wait }
 import ./player {
   advice, bests_json, caption, diggers_words, entry, gauges, is_dialog_open, locks_address, logbook,
@@ -85,19 +84,6 @@ test "switching gives back no knock or hint, and a knocked boat stays stuck" {
   expect tab.is_visible("Daylight! You scored 238.") and tab.count(css(".earned")) == 2
 }
 
-test "the open tunnel is marked with either setting, and picking another starts afresh" {
-  set_time_limit(120s)
-  tab = open_game()
-  type_keys(tab, "so ")
-  tab.click("Tunnels")
-  tab.click("Locks")
-  expect tab.texts(css("[aria-current] b")) == ["1. Duckling Cut"]
-  tab.click("Close")
-  expect gauges(tab) == "2/39 0/3 0/3 5/5 3" and caption(tab) == "Duckling Cut"
-  pick(tab, "2. Miller’s Arch", flip_locks: true)
-  expect gauges(tab) == "0/39 0/3 0/3 5/5 0" and caption(tab) == "Miller’s Arch with locks"
-}
-
 test "switching after an arrival or a wreck starts afresh" {
   set_time_limit(240s)
   tab = open_game()
@@ -168,52 +154,6 @@ test "the advice says why locks stay off until the next key, even to a boat that
   expect advice(tab).ends_with(" words fit. Make letter 5 deep for a coin.")
 }
 
-test "an uncharted tunnel is dug afresh, even from an uncharted one" {
-  set_time_limit(120s)
-  tab = open_game(address: "/?tunnel=7")
-  type_keys(tab, "so ")
-  expect caption(tab) == "Uncharted no. 7"
-  pick(tab, "An uncharted tunnel", flip_locks: true)
-  expect gauges(tab).starts_with("0/") and caption(tab).ends_with(" with locks")
-}
-
-// The names under "Off the canal" in the open list, and those of any marked tunnels.
-fn entries(tab: BrowserTab) -> (List<Text>, List<Text>) {
-  (tab.texts(css("h3 + .tunnels b")), tab.texts(css(".tunnels [aria-current] b")))
-}
-
-const usual_entries: List<Text> = ["Today’s tunnel", "An uncharted tunnel"]
-
-test "an uncharted tunnel is in the list while it's open, and can be switched on the way" {
-  set_time_limit(240s)
-  tab = open_game(address: "/?tunnel=1&locks=on")
-  type_keys(tab, "brave sailors ")
-  expect gauges(tab).starts_with("12/74 ") and gauges(tab).ends_with(" 58")
-  before = gauges(tab)
-  tab.click("Tunnels")
-  expect entries(tab)
-    == (["Today’s tunnel", "Uncharted no. 1", "An uncharted tunnel"], ["Uncharted no. 1"])
-  tab.click("Close")
-  switch_locks(tab)
-  expect gauges(tab) == before
-  expect caption(tab) == "Uncharted no. 1" and tab.address() == "/?tunnel=1"
-
-  type_keys(tab, "argued under mighty ruins although young geese danced near empty lagoons ")
-  expect tab.is_visible("Daylight! You scored 480.") and tab.count(css(".earned")) == 3
-  tab.click("Tunnels")
-  expect tab.texts(css("[aria-current] small")) == ["★★★ Best 480"]
-  expect tab.count(css("[aria-current] rect")) == 74
-  tab.click("Locks")
-  expect tab.texts(css("[aria-current] small")) == ["☆☆☆"]
-  expect tab.count(css("[aria-current] .gate")) > 0
-  tab.click(entry("Uncharted no. 1"))
-  expect gauges(tab).starts_with("0/74 ") and caption(tab) == "Uncharted no. 1 with locks"
-
-  pick(tab, "1. Duckling Cut")
-  tab.click("Tunnels")
-  expect entries(tab) == (usual_entries, ["1. Duckling Cut"])
-}
-
 test "locks stay off past an unopened gate in an uncharted tunnel too" {
   set_time_limit(120s)
   tab = open_game(address: "/?tunnel=1")
@@ -225,42 +165,46 @@ test "locks stay off past an unopened gate in an uncharted tunnel too" {
     == "Locks stay off: the gate at length 9 needs a tall letter. Back up to length 8, and switch again."
 }
 
-// This is 23:59 UTC on 2027-01-08.
-const near_midnight = 1_799_452_740_000
-
-test "today's tunnel stays in the list after midnight"
-    with Clock = FakeClock { ms: near_midnight } {
-  set_time_limit(120s)
-  tab = open_game()
-  pick(tab, "Today’s tunnel")
-  type_keys(tab, "so ")
-  tab.click("Tunnels")
-  expect entries(tab) == (usual_entries, ["Today’s tunnel"])
-  tab.click("Close")
-
-  wait(61s)
-  tab.click("Tunnels")
-  day = "Daily tunnel 2027-01-08"
-  expect entries(tab) == (["Today’s tunnel", day, "An uncharted tunnel"], [day])
-  tab.click("Close")
-  switch_locks(tab)
-  expect gauges(tab).starts_with("2/69 ") and gauges(tab).ends_with(" 3")
-  expect tab.address() == "/?tunnel=2027-01-08&locks=on"
-}
-
-// A test's clock starts on 2027-03-01.
-test "any kind of tunnel is marked once, and picking it with either setting keeps the voyage" {
+test "the switch leaves the voyage alone until a tunnel is picked, and then its setting lasts" {
   set_time_limit(240s)
-  id = each("dark", "99999", "2027-02-28", "2027-03-01", "2027-03-02", "0000-01-01")
-  tab = open_game(address: "/?tunnel={id}")
-  type_keys(tab, "so a")
-  shown = tab.screen()
+  tab = open_game(address: "/?tunnel=duckling&locks=yes")
+  type_keys(tab, "annivers")
+  expect gauges(tab) == "8/39 0/3 0/3 5/5 0" and caption(tab) == "Duckling Cut"
   tab.click("Tunnels")
   expect tab.count(marked_entry()) == 1
-  tab.click(marked_entry())
+  tab.click("Locks")
+  expect tab.is_checked("Locks") and tab.count(marked_entry()) == 1
+  tab.click("Close")
+  expect gauges(tab) == "8/39 0/3 0/3 5/5 0" and caption(tab) == "Duckling Cut"
+
+  tab.click("Tunnels")
+  expect not tab.is_checked("Locks")
+  tab.click("Close")
+
+  // The letters so far wouldn't have opened the first gate.
+  tab.press("escape")
+  tab.click("Tunnels")
+  tab.press_in("Locks", "space")
+  tab.click(entry("1. Duckling Cut"))
+  expect gauges(tab) == "0/39 0/3 0/3 5/5 0" and caption(tab) == "Duckling Cut with locks"
+  expect tab.address() == locks_address
+
+  type_keys(tab, diggers_words)
+  wait(1s)
+  tab.click("Share")
+  lines = (tab.copied() else "").lines()
+  expect lines[1] == "Duckling Cut with locks: 238 ★★★"
+  expect lines[2].starts_with("http") and lines[2].ends_with("/?tunnel=duckling&locks=on")
+  tab.click("Next tunnel")
+  expect caption(tab) == "Miller’s Arch with locks" and tab.address() == "/?tunnel=miller&locks=on"
+}
+
+test "with locks, picking the open tunnel keeps the voyage, even if the switch is turned off" {
+  tab = open_game(address: locks_address)
+  type_keys(tab, "annive")
+  shown = tab.screen()
+  pick(tab, "1. Duckling Cut")
   expect tab.screen() == shown
-  switch_locks(tab)
-  expect gauges(tab).starts_with("3/") and tab.address() == "/?tunnel={id}&locks=on"
-  switch_locks(tab)
-  expect tab.screen() == shown
+  pick(tab, "1. Duckling Cut", flip_locks: true)
+  expect gauges(tab) == "5/39 0/3 0/3 5/5 0" and tab.address() == plain_address
 }

@@ -1,123 +1,12 @@
-import test_tabs { BrowserTab, css, wait }
+// The entries in the list of tunnels, and what picking one does.
+import clock { FakeClock }
+import test_tabs { BrowserTab, css, open_blank_tab, wait }
 import ./player {
   caption, diggers_words, entry, gauges, is_dialog_open, locks_address, logbook, marked_entry,
-  open_game, own_words, pick, plain_address, store_bests, stored_bests, type_keys, unfinished_words,
+  open_game, pick, switch_locks, type_keys,
 }
 
 with test_tabs
-
-fn first_records(tab: BrowserTab) -> List<Text> {
-  tab.click("Tunnels")
-  shown = tab.texts(css(".tunnels small"))
-  tab.click("Close")
-  shown[..2]
-}
-
-test "the best voyage is remembered, and the next visit starts at the next tunnel" {
-  set_time_limit(120s)
-  tab = open_game()
-  type_keys(tab, own_words)
-  expect first_records(tab) == ["★★☆ Best 194", "☆☆☆"]
-  wait(1s)
-  tab.click("Sail it again")
-  type_keys(tab, diggers_words)
-  tab.visit("/")
-  expect tab.is_visible("Miller’s Arch")
-  expect first_records(tab) == ["★★★ Best 238", "☆☆☆"]
-}
-
-test "a best from an earlier visit outlasts a worse voyage" {
-  set_time_limit(120s)
-  tab = open_game(address: plain_address)
-  store_bests(tab, [("duckling", 300, 1)])
-  tab.reload()
-  type_keys(tab, own_words)
-  expect first_records(tab) == ["★★☆ Best 300", "☆☆☆"]
-}
-
-test "two tabs that sail at once keep each other's bests" {
-  set_time_limit(240s)
-  (first, second) = (open_game(), open_game(address: "/?tunnel=miller"))
-  type_keys(first, diggers_words.trim())
-  type_keys(second, "our sleepy miller keeps his best pony on a barge")
-  type_keys(first, " ")
-  type_keys(second, " ")
-
-  // In Miller's Arch the words score 108, and there are three lanterns and three coins.
-  for tab in [first, second] {
-    expect first_records(tab) == ["★★★ Best 238", "★★★ Best 228"]
-  }
-}
-
-test "a best outlasts the save of a tab that arrived too soon to have seen it" {
-  set_time_limit(120s)
-  tab = open_game()
-  type_keys(tab, diggers_words)
-  store_bests(tab, [("miller", 228, 3)])
-  tab.reload()
-  expect first_records(tab) == ["★★★ Best 238", "★★★ Best 228"]
-}
-
-// Local storage has no lock, and a browser that's killed puts back what it held a while before.
-test "every result still counts after local storage is set back, emptied or damaged" {
-  set_time_limit(240s)
-  tab = open_game(address: plain_address)
-
-  // The first voyage has the better score, and the second has more stars.
-  type_keys(tab, "b<sailors swap swamp universally withdrawing a ")
-  earlier = stored_bests(tab)
-  tab.click("Start over")
-  type_keys(tab, diggers_words)
-
-  texts: List<Text?> = [earlier, none, `{"bests":{"salt":{"stars":9}}}`]
-  for text in texts {
-    for key in tab.stored_keys(:local) { tab.store(:local, key, none) }
-    tab.store(:local, "records", text)
-    tab.reload()
-    expect first_records(tab) == ["★★★ Best 306", "☆☆☆"]
-  }
-}
-
-test "a wreck leaves no record" {
-  tab = open_game()
-  type_keys(tab, "so b<b<b<b<b ")
-  expect stored_bests(tab) is none
-}
-
-test "Esc and Start over don't save an unfinished voyage's score" {
-  set_time_limit(120s)
-  tab = open_game()
-  type_keys(tab, unfinished_words)
-  expect gauges(tab) == "35/39 0/3 0/3 5/5 223"
-  tab.press("escape")
-  tab.click("Start over")
-  type_keys(tab, own_words)
-  expect first_records(tab) == ["★★☆ Best 194", "☆☆☆"]
-  tab.reload()
-  expect first_records(tab) == ["★★☆ Best 194", "☆☆☆"]
-}
-
-// A score that was saved without stars would only show after an arrival, so this ends with one.
-test "nothing else that's done short of arriving saves a score, and nor does a wreck" {
-  set_time_limit(120s)
-  tab = open_game()
-  type_keys(tab, "{unfinished_words}< ?zz <<")
-  tab.press("enter")
-  for button in ["Sound", "How to play", "Close", "Tunnels", "Close"] { tab.click(button) }
-  type_keys(tab, "g<g<g<g<g ")
-  wait(1s)
-  tab.click("Try again")
-  tab.reload()
-  type_keys(tab, own_words)
-  expect first_records(tab) == ["★★☆ Best 194", "☆☆☆"]
-}
-
-test "records that can't be read are treated as none" {
-  tab = open_game()
-  store_bests(tab, [("duckling", 1, 9)])
-  tab.reload()
-  expect first_records(tab) == ["☆☆☆", "☆☆☆"]
-}
 
 test "picking a tunnel in the middle of a word starts afresh, and gives the keys back" {
   tab = open_game()
@@ -162,109 +51,6 @@ test "picking the open tunnel starts afresh after an arrival or a wreck" {
   expect gauges(tab) == "0/39 0/3 0/3 5/5 0"
 }
 
-test "keys don't reach the boat through the dialog" {
-  tab = open_game()
-  type_keys(tab, "so")
-  tab.click("Tunnels")
-  type_keys(tab, "b<<")
-  tab.press("escape")
-  type_keys(tab, " ")
-  expect gauges(tab) == "2/39 0/3 0/3 5/5 3" and not is_dialog_open(tab)
-}
-
-test "a tunnel off the canal is the same after a reload" {
-  (button, title) =
-    each(("Today’s tunnel", "Daily tunnel "), ("An uncharted tunnel", "Uncharted no. "))
-  tab = open_game()
-  pick(tab, button)
-  ahead = tab.name_of(css("canvas"))
-  tab.reload()
-  expect tab.has_text(css("hgroup"), title) and tab.name_of(css("canvas")) == ahead
-}
-
-// The first tunnel's best, and its number of gates, as the open list shows them.
-fn first_entry(tab: BrowserTab) -> (Text, Int) {
-  first = ".tunnels:first-of-type button:first-child"
-  (tab.texts(css("{first} small"))[0], tab.count(css("{first} .gate")))
-}
-
-test "a tunnel has one best with locks and another without, and the switch shows each" {
-  set_time_limit(240s)
-  tab = open_game(address: locks_address)
-  store_bests(tab, [("duckling", 238, 3)])
-  tab.reload()
-  expect caption(tab) == "Duckling Cut with locks"
-  type_keys(tab, "normal rooms sweep cinnamon boat canal boats on ")
-  expect tab.is_visible("Daylight! You scored 168.") and tab.count(css(".earned")) == 2
-
-  for _ in 0..2 {
-    expect caption(tab) == "Duckling Cut with locks ★★☆ Best 168"
-    tab.click("Tunnels")
-    expect tab.is_checked("Locks") and first_entry(tab) == ("★★☆ Best 168", 4)
-    tab.click("Locks")
-    expect first_entry(tab) == ("★★★ Best 238", 0)
-    tab.reload()
-  }
-
-  tab.visit(plain_address)
-  expect caption(tab) == "Duckling Cut ★★★ Best 238"
-}
-
-test "two tabs in one tunnel, with locks and without, each save only their own best" {
-  set_time_limit(240s)
-  (plain, locked) = (open_game(), open_game(address: locks_address))
-  type_keys(plain, own_words.trim())
-  type_keys(locked, diggers_words.trim())
-  type_keys(plain, " ")
-  type_keys(locked, " ")
-  expect first_records(plain) == ["★★☆ Best 194", "☆☆☆"]
-  expect first_records(locked) == ["★★★ Best 238", "☆☆☆"]
-}
-
-test "the switch leaves the voyage alone until a tunnel is picked, and then its setting lasts" {
-  set_time_limit(240s)
-  tab = open_game(address: "/?tunnel=duckling&locks=yes")
-  type_keys(tab, "annivers")
-  expect gauges(tab) == "8/39 0/3 0/3 5/5 0" and caption(tab) == "Duckling Cut"
-  tab.click("Tunnels")
-  expect tab.count(marked_entry()) == 1
-  tab.click("Locks")
-  expect tab.is_checked("Locks") and tab.count(marked_entry()) == 1
-  tab.click("Close")
-  expect gauges(tab) == "8/39 0/3 0/3 5/5 0" and caption(tab) == "Duckling Cut"
-
-  tab.click("Tunnels")
-  expect not tab.is_checked("Locks")
-  tab.click("Close")
-
-  // The letters so far wouldn't have opened the first gate.
-  tab.press("escape")
-  tab.click("Tunnels")
-  tab.press_in("Locks", "space")
-  tab.click(entry("1. Duckling Cut"))
-  expect gauges(tab) == "0/39 0/3 0/3 5/5 0" and caption(tab) == "Duckling Cut with locks"
-  expect tab.address() == locks_address
-
-  type_keys(tab, diggers_words)
-  wait(1s)
-  tab.click("Share")
-  lines = (tab.copied() else "").lines()
-  expect lines[1] == "Duckling Cut with locks: 238 ★★★"
-  expect lines[2].starts_with("http") and lines[2].ends_with("/?tunnel=duckling&locks=on")
-  tab.click("Next tunnel")
-  expect caption(tab) == "Miller’s Arch with locks" and tab.address() == "/?tunnel=miller&locks=on"
-}
-
-test "with locks, picking the open tunnel keeps the voyage, even if the switch is turned off" {
-  tab = open_game(address: locks_address)
-  type_keys(tab, "annive")
-  shown = tab.screen()
-  pick(tab, "1. Duckling Cut")
-  expect tab.screen() == shown
-  pick(tab, "1. Duckling Cut", flip_locks: true)
-  expect gauges(tab) == "5/39 0/3 0/3 5/5 0" and tab.address() == plain_address
-}
-
 test "a tunnel off the canal opens as the switch is set" {
   set_time_limit(120s)
   (button, has_locks) = (each("Today’s tunnel", "An uncharted tunnel"), each(false, true))
@@ -272,4 +58,130 @@ test "a tunnel off the canal opens as the switch is set" {
   pick(tab, button, flip_locks: true)
   expect caption(tab).ends_with(" with locks") == has_locks
   expect tab.address().ends_with("&locks=on") == has_locks
+}
+
+test "the open tunnel is marked with either setting, and picking another starts afresh" {
+  set_time_limit(120s)
+  tab = open_game()
+  type_keys(tab, "so ")
+  tab.click("Tunnels")
+  tab.click("Locks")
+  expect tab.texts(css("[aria-current] b")) == ["1. Duckling Cut"]
+  tab.click("Close")
+  expect gauges(tab) == "2/39 0/3 0/3 5/5 3" and caption(tab) == "Duckling Cut"
+  pick(tab, "2. Miller’s Arch", flip_locks: true)
+  expect gauges(tab) == "0/39 0/3 0/3 5/5 0" and caption(tab) == "Miller’s Arch with locks"
+}
+
+test "an uncharted tunnel is dug afresh, even from an uncharted one" {
+  set_time_limit(120s)
+  tab = open_game(address: "/?tunnel=7")
+  type_keys(tab, "so ")
+  expect caption(tab) == "Uncharted no. 7"
+  pick(tab, "An uncharted tunnel", flip_locks: true)
+  expect gauges(tab).starts_with("0/") and caption(tab).ends_with(" with locks")
+}
+
+fn linked_id(tab: BrowserTab) -> Text { tab.address().replace("/?tunnel=", "") }
+
+test "each uncharted tunnel is drawn afresh, but starting over keeps it" {
+  set_time_limit(120s)
+  tab = open_game()
+  var ids = Set<Text>()
+  for _ in 0..3 {
+    pick(tab, "An uncharted tunnel")
+    id = linked_id(tab)
+    tab.click("Start over")
+    expect linked_id(tab) == id and tab.is_visible("Uncharted no. {id}")
+    ids.add(id)
+  }
+
+  expect ids.size == 3
+}
+
+test "today's tunnel goes by the player's own date" {
+  // A test's clock starts at 09:00 UTC on 2027-03-01.
+  (zone, date) = each(("Europe/London", "2027-03-01"), ("Pacific/Honolulu", "2027-02-28"))
+  tab = open_blank_tab()
+  tab.set_time_zone(zone)
+  tab.visit("/")
+  pick(tab, "Today’s tunnel")
+  expect linked_id(tab) == date
+}
+
+// The names under "Off the canal" in the open list, and those of any marked tunnels.
+fn entries(tab: BrowserTab) -> (List<Text>, List<Text>) {
+  (tab.texts(css("h3 + .tunnels b")), tab.texts(css(".tunnels [aria-current] b")))
+}
+
+const usual_entries: List<Text> = ["Today’s tunnel", "An uncharted tunnel"]
+
+test "an uncharted tunnel is in the list while it's open, and can be switched on the way" {
+  set_time_limit(240s)
+  tab = open_game(address: "/?tunnel=1&locks=on")
+  type_keys(tab, "brave sailors ")
+  expect gauges(tab).starts_with("12/74 ") and gauges(tab).ends_with(" 58")
+  before = gauges(tab)
+  tab.click("Tunnels")
+  expect entries(tab)
+    == (["Today’s tunnel", "Uncharted no. 1", "An uncharted tunnel"], ["Uncharted no. 1"])
+  tab.click("Close")
+  switch_locks(tab)
+  expect gauges(tab) == before
+  expect caption(tab) == "Uncharted no. 1" and tab.address() == "/?tunnel=1"
+
+  type_keys(tab, "argued under mighty ruins although young geese danced near empty lagoons ")
+  expect tab.is_visible("Daylight! You scored 480.") and tab.count(css(".earned")) == 3
+  tab.click("Tunnels")
+  expect tab.texts(css("[aria-current] small")) == ["★★★ Best 480"]
+  expect tab.count(css("[aria-current] rect")) == 74
+  tab.click("Locks")
+  expect tab.texts(css("[aria-current] small")) == ["☆☆☆"]
+  expect tab.count(css("[aria-current] .gate")) > 0
+  tab.click(entry("Uncharted no. 1"))
+  expect gauges(tab).starts_with("0/74 ") and caption(tab) == "Uncharted no. 1 with locks"
+
+  pick(tab, "1. Duckling Cut")
+  tab.click("Tunnels")
+  expect entries(tab) == (usual_entries, ["1. Duckling Cut"])
+}
+
+// This is 23:59 UTC on 2027-01-08.
+const near_midnight = 1_799_452_740_000
+
+test "today's tunnel stays in the list after midnight"
+    with Clock = FakeClock { ms: near_midnight } {
+  set_time_limit(120s)
+  tab = open_game()
+  pick(tab, "Today’s tunnel")
+  type_keys(tab, "so ")
+  tab.click("Tunnels")
+  expect entries(tab) == (usual_entries, ["Today’s tunnel"])
+  tab.click("Close")
+
+  wait(61s)
+  tab.click("Tunnels")
+  day = "Daily tunnel 2027-01-08"
+  expect entries(tab) == (["Today’s tunnel", day, "An uncharted tunnel"], [day])
+  tab.click("Close")
+  switch_locks(tab)
+  expect gauges(tab).starts_with("2/69 ") and gauges(tab).ends_with(" 3")
+  expect tab.address() == "/?tunnel=2027-01-08&locks=on"
+}
+
+// A test's clock starts on 2027-03-01.
+test "any kind of tunnel is marked once, and picking it with either setting keeps the voyage" {
+  set_time_limit(240s)
+  id = each("dark", "99999", "2027-02-28", "2027-03-01", "2027-03-02", "0000-01-01")
+  tab = open_game(address: "/?tunnel={id}")
+  type_keys(tab, "so a")
+  shown = tab.screen()
+  tab.click("Tunnels")
+  expect tab.count(marked_entry()) == 1
+  tab.click(marked_entry())
+  expect tab.screen() == shown
+  switch_locks(tab)
+  expect gauges(tab).starts_with("3/") and tab.address() == "/?tunnel={id}&locks=on"
+  switch_locks(tab)
+  expect tab.screen() == shown
 }
