@@ -1,6 +1,6 @@
 import widgets/toasts
 import ./game
-import ./keys
+import ./input/real_keys
 import ./saved
 import ./sound
 import ./views/best { StarsAndScore }
@@ -25,7 +25,7 @@ view Page() {
     autofocus
     on.keydown={
       sound.wake()
-      keys.press(event)
+      real_keys.hear(event)
     }
     on.pointerup={sound.wake()}
   >

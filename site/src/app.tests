@@ -1,6 +1,6 @@
 // What the page says about a voyage that's under way.
 import test_tabs { css }
-import ./player { advice, gauges, logbook, open_game, type_keys }
+import ./player { advice, gauges, logbook, open_game, switch_locks, type_keys }
 
 with test_tabs
 
@@ -37,6 +37,20 @@ test "each mistake is explained" {
   type_keys(tab, "<on on ")
   expect advice(tab) == "You’ve already used “on” on this voyage."
   expect logbook(tab) == ["sail +10", "on +3"]
+}
+
+test "a refusal lasts until the next move or voyage, and a switch of Locks isn't a move" {
+  set_time_limit(120s)
+  tab = open_game()
+  type_keys(tab, "zx ")
+  switch_locks(tab)
+  expect advice(tab) == "“zx” isn’t in the word list."
+  match each("escape", "?", "Start over") {
+    "Start over" => tab.click("Start over")
+    key => tab.press(key)
+  }
+
+  expect advice(tab).starts_with("Type a word to set off.")
 }
 
 test "a dead end is pointed out, then refused, and forgotten once it's backed out of" {

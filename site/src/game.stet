@@ -1,5 +1,6 @@
-// The voyage in progress, and what each key does to it.
+// The voyage in progress, and the moves that change it.
 import router
+import ./input/focus
 import ./rules/advice { Refused, advise }
 import ./rules/course { Course }
 import ./rules/destination { uncharted_count }
@@ -18,7 +19,7 @@ tested claim @voyage.tunnel == @course.tunnel()
 // Counts the voyages that have been started, so that each gets a fresh scene.
 pub var launches = 0
 
-// Why the draft or a switch of Locks was turned down, until the next key.
+// Why the draft or a switch of Locks was turned down, until the next move or voyage.
 var refusal: Refused? = none
 
 pub live score = score_of(@voyage)
@@ -48,7 +49,7 @@ fn sail_to(next: Course) {
   @refusal = none
   @launches += 1
   router.replace(next.address())
-  take_focus()
+  focus.give_to_voyage()
 }
 
 pub fn pick(next: Course) {
@@ -58,7 +59,7 @@ pub fn pick(next: Course) {
     sail_to(next)
   } else {
     if next != @course and switch_locks(next.has_locks) { router.replace(next.address()) }
-    take_focus()
+    focus.give_to_voyage()
   }
 }
 
@@ -93,27 +94,22 @@ pub fn go_on() {
   }
 }
 
-// Takes the focus back from a button, so that the next Space or Enter doesn't press it.
-pub fn take_focus() { Window.focus("game") }
+pub type Move = type_letter(Letter) | finish_word | back_up | drop_draft
 
-pub fn type_letter(letter: Letter) {
-  @voyage.type_letter(letter)
+// Every move is made here, so that none leaves the last refusal showing.
+pub fn steer(move: Move) {
   @refusal = none
+  match move {
+    :type_letter(letter) => @voyage.type_letter(letter)
+    :finish_word => finish_word()
+    :back_up => @voyage.back_up()
+    :drop_draft => @voyage.drop_draft()
+  }
 }
 
-pub fn finish_word() {
+fn finish_word() {
+  // An arrival has been saved already.
   if @voyage.is_over() { return }
-  @refusal = none
   @voyage.finish_word() catch reason { @refusal = :word(reason) }
   if finish_of(@course, @voyage) is some(finish) { saved.note(finish) }
-}
-
-pub fn back_up() {
-  @voyage.back_up()
-  @refusal = none
-}
-
-pub fn drop_draft() {
-  @voyage.drop_draft()
-  @refusal = none
 }

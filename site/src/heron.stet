@@ -24,7 +24,7 @@ pub fn ask() {
   if @hints_left == 0 or @words is not none or game.voyage.is_over() { return }
 
   // The hint is for a whole word, so the boat goes back to where one can start.
-  game.drop_draft()
+  game.steer(:drop_draft)
   hint = Hint { launch: game.launches, after: game.voyage.log.words, words: suggest(game.voyage) }
   @given = @this_voyage + [hint]
 }

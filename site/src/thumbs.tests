@@ -116,6 +116,18 @@ test "a click or a real key counts once, after the fingers that landed before it
   expect logbook(tab) == ["so +3"] and gauges(tab) == "2/39 0/3 0/3 5/5 3"
 }
 
+test "a held key's repeat counts the fingers that landed before it, unless it's Esc" {
+  set_time_limit(120s)
+  (key, lengths) = each(("backspace", "0/39"), ("a", "2/39"), ("escape", "0/39"))
+  tab = open_phone()
+  tab.key_down(key)
+  touch(tab, 's', 1)
+  tab.key_repeat(key)
+  expect gauges(tab).starts_with(lengths)
+  tab.finger_up()
+  expect gauges(tab).starts_with(if key == "escape" { "1/39" } else { lengths })
+}
+
 test "a long press counts once, and so does a tap that slips a little" {
   set_time_limit(120s)
   tab = open_phone()

@@ -1,22 +1,20 @@
 // Puts taps on the screen's keyboard in the order that the fingers landed. A key can't count as its
 // finger lands, since that may be the start of a swipe.
-import ./letters { Letter }
-
-pub type ScreenKey = letter(Letter) | space | backspace | hint
+import ./game_key { GameKey }
 
 // `finger` is none once the tap is sure to count. A browser may give its number to the next finger.
-pub data Tap { key: ScreenKey, finger: Int? }
+pub data Tap { key: GameKey, finger: Int? }
 
 // The taps that haven't counted yet, oldest first.
 pub type Taps { pub readonly waiting: List<Tap> }
 
 pub fn Taps.new() -> Taps { Taps { waiting: [] } }
 
-pub spec fn Taps.keys(self) -> [ScreenKey] { @waiting.map(tap => tap.key) }
+pub spec fn Taps.keys(self) -> [GameKey] { @waiting.map(tap => tap.key) }
 
 pub fn Taps.is_waiting_for(self, finger: Int) -> Bool { @waiting.any(tap => tap.finger == finger) }
 
-pub fn Taps.land(edit self, finger: Int, key: ScreenKey) {
+pub fn Taps.land(edit self, finger: Int, key: GameKey) {
   claim @waiting == old @waiting + [Tap { key, finger }]
 
   @waiting.push(Tap { key, finger })
@@ -39,7 +37,7 @@ pub fn Taps.cancel(edit self, finger: Int) {
 }
 
 // Takes the keys that come before the first finger that's still down.
-pub fn Taps.take_lifted(edit self) -> List<ScreenKey> {
+pub fn Taps.take_lifted(edit self) -> List<GameKey> {
   claim result + @keys() == old @keys() and @waiting == (old @waiting)[result.size..]
   claim every tap in (old @waiting)[..result.size] { tap.finger is none }
   claim @waiting.is_empty() or @waiting[0].finger is not none
@@ -48,7 +46,7 @@ pub fn Taps.take_lifted(edit self) -> List<ScreenKey> {
 }
 
 // Takes the keys up to the last that has lifted, even if earlier fingers are still down.
-pub fn Taps.take_overdue(edit self) -> List<ScreenKey> {
+pub fn Taps.take_overdue(edit self) -> List<GameKey> {
   claim result + @keys() == old @keys() and @waiting == (old @waiting)[result.size..]
   claim every tap in @waiting { tap.finger is not none }
   claim result.is_empty() or (old @waiting)[result.size - 1].finger is none
@@ -57,13 +55,13 @@ pub fn Taps.take_overdue(edit self) -> List<ScreenKey> {
   @take_first(last + 1)
 }
 
-pub fn Taps.take_all(edit self) -> List<ScreenKey> {
+pub fn Taps.take_all(edit self) -> List<GameKey> {
   claim result == old @keys() and @waiting.is_empty()
 
   @take_first(@waiting.size)
 }
 
-fn Taps.take_first(edit self, count: Size) -> List<ScreenKey> {
+fn Taps.take_first(edit self, count: Size) -> List<GameKey> {
   require count <= @waiting.size
 
   keys = @waiting[..count].map(tap => tap.key)

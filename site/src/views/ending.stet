@@ -1,7 +1,7 @@
 // Takes the helm's place when the voyage is over.
 import icons { Icon }
 import ../game
-import ../keys
+import ../input/focus
 import ../rules/column { Prize }
 import ../rules/letters { shape_of }
 import ../rules/score { Star, diggers_score, stars_of }
@@ -34,7 +34,7 @@ view Arrival() {
     <div class="tally">
       <h2 role="alert">"Daylight! You scored {total}."</h2>
       <p>{breakdown()}</p>
-      <div class="row" on.mousedown={keys.keep_from_button(event)}>
+      <div class="row" on.mousedown={focus.keep_from_button(event)}>
         <button on.click={game.start_over()}>"Sail it again"</button>
         <ShareButton/>
         <button class="primary" on.click={game.go_on()}>

@@ -3,9 +3,9 @@ import browser
 import icons { Icon }
 import ../game
 import ../heron
+import ../input/screen_keys
+import ../rules/game_key { GameKey }
 import ../rules/letters { Shape, shape_of }
-import ../rules/taps { ScreenKey }
-import ../screen_keys
 
 pub view Helm() {
   <p class="advice {game.advice.tone.name}" role="status">{game.advice.text}</p>
@@ -64,7 +64,7 @@ view LetterKeys(letters: Str) {
 }
 
 // Keys are left out of the tab order, since anyone who has a Tab key has the real ones.
-view Key(which: ScreenKey, children: view(), ...button) {
+view Key(which: GameKey, children: view(), ...button) {
   <button
     ...
     class="key"

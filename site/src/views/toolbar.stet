@@ -1,7 +1,7 @@
 import icons { Icon }
 import widgets/tooltips
 import ../game
-import ../keys
+import ../input/focus
 import ../sound
 import ./help { Help }
 import ./tunnel_list { TunnelList }
@@ -10,7 +10,7 @@ pub view Toolbar() {
   var shows_tunnels = false
   var shows_help = false
 
-  <div class="tools" on.mousedown={keys.keep_from_button(event)}>
+  <div class="tools" on.mousedown={focus.keep_from_button(event)}>
     <button class="ghost" aria-label="Tunnels" on.click={@shows_tunnels = true}>
       <Icon name={icons.map}/><span class="wide-only">"Tunnels"</span>
     </button>

@@ -1,9 +1,10 @@
 // The keyboard on the screen. Fingers are followed by touch events, because a browser makes a click
 // only of a lone finger, and stops all pointer events once any finger has drifted.
 import browser
-import ./game
-import ./heron
-import ./rules/taps { ScreenKey, Taps }
+import ../game
+import ../rules/game_key { GameKey }
+import ../rules/taps { Taps }
+import ./keys
 
 // A finger that goes more pixels than this is swiping. It's where Chromium begins to scroll.
 const longest_slip = 15.0
@@ -27,15 +28,15 @@ task forget_fingers {
 }
 
 // For a mouse or a screen reader.
-pub fn click(key: ScreenKey) {
+pub fn click(key: GameKey) {
   catch_up()
-  press([key])
+  keys.press(key)
 }
 
 // Counts the fingers that are on keys, so that they come before a key that's pressed another way.
-pub fn catch_up() { press(@taps.take_all()) }
+pub fn catch_up() { press_all(@taps.take_all()) }
 
-pub fn hear_landings(button: HTMLElement, key: ScreenKey) {
+pub fn hear_landings(button: HTMLElement, key: GameKey) {
   button.on_touchstart(event => land(event, key), passive: true)
 }
 
@@ -57,7 +58,7 @@ fn fingers_of(event: TouchEvent) -> List<Touch> {
   event.changed_touches.filter(touch => touch.target == event.target)
 }
 
-fn land(event: TouchEvent, key: ScreenKey) {
+fn land(event: TouchEvent, key: GameKey) {
   for touch in fingers_of(event) {
     @landings[touch.identifier] = Landing { x: touch.screen_x, y: touch.screen_y, zoom: zoom() }
     @taps.land(touch.identifier, key)
@@ -104,24 +105,16 @@ fn has_swiped(touch: Touch, start: Landing) -> Bool {
 
 fn zoom() -> F64? { window.visual_viewport?.scale }
 
-fn count_lifted() { press(@taps.take_lifted()) }
+fn count_lifted() { press_all(@taps.take_lifted()) }
 
 // A finger that rests on a key mustn't hold up the taps after it.
 task count_overdue {
   run while @taps.waiting.any(tap => tap.finger is none)
 
   await sleep(patience)
-  press(@taps.take_overdue())
+  press_all(@taps.take_overdue())
 }
 
-fn press(keys: [ScreenKey]) {
-  for key in keys {
-    game.take_focus()
-    match key {
-      :letter(letter) => game.type_letter(letter)
-      :space => game.finish_word()
-      :backspace => game.back_up()
-      :hint => heron.ask()
-    }
-  }
+fn press_all(tapped: [GameKey]) {
+  for key in tapped { keys.press(key) }
 }
