@@ -14,10 +14,17 @@ const patience = 300ms
 
 type Landing { x: F64, y: F64, zoom: F64? }
 
+// The keys that haven't counted yet. One may stay here after its finger lifts, to wait its turn.
 var taps = Taps()
 
-// The fingers that are on keys, and haven't swiped.
+// The fingers that are on keys, and haven't swiped. One may stay here after its key has counted.
 var landings = Map<Int, Landing>()
+
+// So neither has all that the other does, but they must agree on this: a tap that's waiting for its
+// finger has a landing. Without one, its finger would never be heard to lift or swipe.
+tested claim every tap in @taps.waiting {
+  if tap.finger is some(finger) { @landings.has(finger) }
+}
 
 // An ending removes the keys, so a finger that's still on one is never heard to lift.
 task forget_fingers {
