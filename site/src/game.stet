@@ -1,7 +1,7 @@
 // The voyage in progress, and the moves that change it.
 import router
 import ./input/focus
-import ./rules/advice { Refused, advise }
+import ./rules/advice { Refusal, advise }
 import ./rules/course { Course }
 import ./rules/destination { uncharted_count }
 import ./rules/letters { Letter }
@@ -19,8 +19,8 @@ tested claim @voyage.tunnel == @course.tunnel()
 // Counts the voyages that have been started, so that each gets a fresh scene.
 pub var launches = 0
 
-// Why the draft or a switch of Locks was turned down, until the next move or voyage.
-var refusal: Refused? = none
+// The advice gives this until the next move or voyage.
+var refusal: Refusal? = none
 
 pub live score = score_of(@voyage)
 pub live best = saved.records.best(@course.id())
@@ -110,6 +110,6 @@ pub fn steer(move: Move) {
 fn finish_word() {
   // An arrival has been saved already.
   if @voyage.is_over() { return }
-  @voyage.finish_word() catch reason { @refusal = :word(reason) }
+  @voyage.finish_word() catch fault { @refusal = :word(fault) }
   if finish_of(@course, @voyage) is some(finish) { saved.note(finish) }
 }

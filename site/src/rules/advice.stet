@@ -2,16 +2,17 @@
 import ./dictionary
 import ./letters { shape_of }
 import ./lookout { fitting_words }
-import ./phrase { Refusal }
+import ./phrase { WordFault }
 import ./voyage { MissedGate, Voyage }
 
 pub type Tone = calm | ready | gentle | trouble
 pub data Advice { tone: Tone, text: Text }
 
-pub type Refused = word(Refusal) | locks(MissedGate)
+// Why a word, or a switch of Locks, was turned down.
+pub type Refusal = word(WordFault) | locks(MissedGate)
 
 // `refusal` is what has just been turned down, if anything has.
-pub fn advise(voyage: Voyage, refusal: Refused?) -> Advice {
+pub fn advise(voyage: Voyage, refusal: Refusal?) -> Advice {
   if voyage.bumped_gate() is some(gate) {
     text = "Bump! The gate needs a {gate.opened_by.name} letter. Press Backspace."
     return Advice { tone: :gentle, text }
@@ -32,7 +33,7 @@ pub fn advise(voyage: Voyage, refusal: Refused?) -> Advice {
   Advice { tone: :calm, text: "{opening} {next_landmarks(voyage)}" }
 }
 
-fn mishap(voyage: Voyage, refusal: Refused?) -> Text? {
+fn mishap(voyage: Voyage, refusal: Refusal?) -> Text? {
   if refusal is some(:locks(missed)) { return why_locks_stay_off(missed) }
   if voyage.jammed is some(letter) {
     return if shape_of(letter) == :tall {

@@ -27,7 +27,7 @@ pub fn fitting_words(voyage: Voyage) -> List<Text> {
 
   start = voyage.word_start()
   dictionary.starting_with(voyage.draft)
-    .filter(word => clears(voyage.tunnel, word, start) and voyage.log.refusal(word) is none)
+    .filter(word => clears(voyage.tunnel, word, start) and voyage.log.fault_in(word) is none)
 }
 
 fn clears(tunnel: Tunnel, word: Str, start: Size) -> Bool {
@@ -83,7 +83,7 @@ pub fn refit(hint: [Text], voyage: Voyage) -> List<Text> {
 
   start = voyage.word_start()
   var words =
-    hint.filter(word => clears(voyage.tunnel, word, start) and voyage.log.refusal(word) is none)
+    hint.filter(word => clears(voyage.tunnel, word, start) and voyage.log.fault_in(word) is none)
   if words.size >= hint_size { return words }
   for word in suggest(voyage) {
     if words.size < hint_size and not words.has(word) { words.push(word) }

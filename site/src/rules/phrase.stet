@@ -1,6 +1,7 @@
 import ./dictionary
 
-pub type Refusal = not_listed | already_used
+// Why a word can't be added to a phrase.
+pub type WordFault = not_listed | already_used
 
 // A run of listed words, none of them twice. The words that a tunnel is carved around are one of
 // these, and so are the words of a voyage.
@@ -35,7 +36,7 @@ pub fn Phrase.letters(self) -> List<u8> {
   letters
 }
 
-pub fn Phrase.refusal(self, word: Str) -> Refusal? {
+pub fn Phrase.fault_in(self, word: Str) -> WordFault? {
   claim (result == :not_listed) == not dictionary.has(word)
   claim (result == :already_used) == @words.has(word)
 
@@ -47,7 +48,7 @@ pub fn Phrase.add(edit self, word: Str) {
   claim succeeds == (dictionary.has(word) and not (old @words).has(word))
   claim if fails { identical(self, old self) } else { @words == old @words + [word] }
 
-  if @refusal(word) is some(refusal) { fail refusal }
+  if @fault_in(word) is some(fault) { fail fault }
   @words.push(word)
 }
 

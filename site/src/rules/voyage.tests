@@ -1,6 +1,6 @@
 import ./destination { Destination }
 import ./helpers { carve_sketch, press, sail, sail_through }
-import ./phrase { Refusal }
+import ./phrase { WordFault }
 
 test "each letter moves the boat one column, and a space moves it none" {
   voyage = sail("the da")
@@ -21,8 +21,8 @@ test "a jammed boat takes no more letters, spaces or knocks until it backs out" 
 
 test "a word that's refused stays to be corrected" {
   var unlisted = sail("zx"), repeated = sail("on on")
-  expect unlisted.finish_word() fails Refusal.not_listed
-  expect repeated.finish_word() fails Refusal.already_used
+  expect unlisted.finish_word() fails WordFault.not_listed
+  expect repeated.finish_word() fails WordFault.already_used
   expect repeated.draft == "on" and repeated.log.words == ["on"]
 }
 
