@@ -13,7 +13,7 @@ import ./views/toolbar { Toolbar }
 
 // Nothing is saved but the choice of sound, and the result of a voyage as its last word is
 // finished. `storage.records` writes its files from a task of its own, which no claim can name, so
-// package.stet limits who may use it, and the type Finish limits what it can be given.
+// package.stet limits who may use it, and the type VoyageResult limits what it can be given.
 claim never uses Storage.set except [saved.note, sound.toggle, Storage.set_file]
 claim never uses saved.note except [game.finish_word]
 
@@ -33,7 +33,7 @@ view Page() {
       <hgroup>
         <h1>"Low Bridge, Small Letters"</h1>
         <p>{game.course.title()}</p>
-        if game.best.stars > 0 { <p><StarsAndScore best={game.best}/></p> }
+        if game.best.has_result() { <p><StarsAndScore best={game.best}/></p> }
       </hgroup>
       <Gauges/>
       <Toolbar/>

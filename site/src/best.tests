@@ -121,7 +121,7 @@ test "every result still counts after local storage is set back, emptied or dama
   }
 }
 
-test "a wreck leaves no record" {
+test "a wreck leaves no result" {
   tab = open_game()
   type_keys(tab, "so b<b<b<b<b ")
   expect stored_bests(tab) is none
@@ -155,7 +155,7 @@ test "nothing else that's done short of arriving saves a score, and nor does a w
   expect first_bests(tab) == ["★★☆ Best 194", "☆☆☆"]
 }
 
-test "records that can't be read are treated as none" {
+test "stored bests that can't be read are treated as none" {
   tab = open_game()
   store_bests(tab, [("duckling", 1, 9)])
   tab.reload()

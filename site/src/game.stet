@@ -5,7 +5,7 @@ import ./rules/advice { Refusal, advise }
 import ./rules/course { Course }
 import ./rules/destination { uncharted_count }
 import ./rules/letters { Letter }
-import ./rules/records { finish_of }
+import ./rules/results { result_of }
 import ./rules/score { score_of }
 import ./rules/voyage { Voyage }
 import ./saved
@@ -23,7 +23,7 @@ pub var launches = 0
 var refusal: Refusal? = none
 
 pub live score = score_of(@voyage)
-pub live best = saved.records.best(@course.id())
+pub live best = saved.bests.of(@course.id())
 pub live advice = advise(@voyage, @refusal)
 
 // An ending takes no Enter or click at first, since a fast typist may still be typing.
@@ -39,7 +39,7 @@ task pause_at_ending {
 
 fn first_course() -> Course {
   Course.from_address(router.query("tunnel"), router.query("locks"))
-    else saved.records.first_unfinished()
+    else saved.bests.first_unfinished()
     else Course { destination: :canal(:duckling) }
 }
 
@@ -111,5 +111,5 @@ fn finish_word() {
   // An arrival has been saved already.
   if @voyage.is_over() { return }
   @voyage.finish_word() catch fault { @refusal = :word(fault) }
-  if finish_of(@course, @voyage) is some(finish) { saved.note(finish) }
+  if result_of(@course, @voyage) is some(latest) { saved.note(latest) }
 }

@@ -5,7 +5,7 @@ import ./tunnel { Tunnel }
 
 pub data Course { destination: Destination, has_locks: Bool = false }
 
-// The name that a course has in saved records. Without locks, it's the destination's own.
+// The name that a course has in saved results and bests. Without locks, it's the destination's own.
 pub fn Course.id(self) -> Text {
   claim if not @has_locks { result == @destination.id() }
 

@@ -3,7 +3,6 @@
 import ./column { Prize }
 import ./letters { Shape, shape_of }
 import ./phrase { Phrase }
-import ./records { Best }
 import ./tunnel { Tunnel }
 import ./voyage { Voyage }
 
@@ -173,17 +172,6 @@ pub fn stars_of(voyage: Voyage) -> List<Star> {
     :treasure => score.lanterns == count_offered(voyage.tunnel, :lantern)
       and score.coins == count_offered(voyage.tunnel, :coin)
   })
-}
-
-// What there is to save of a voyage.
-pub fn record_of(voyage: Voyage) -> Best? {
-  claim (result is not none) == (voyage.stage() == :arrived)
-  claim if result is some(best) {
-    best.score == score_of(voyage).total() and best.stars == stars_of(voyage).size
-  }
-
-  if voyage.stage() != :arrived { return none }
-  Best { score: score_of(voyage).total(), stars: stars_of(voyage).size }
 }
 
 // Every tunnel has three stars to be had, and the score to beat is one that a player can get.

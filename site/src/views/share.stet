@@ -2,8 +2,8 @@
 import browser
 import widgets/toasts
 import ../game
-import ../rules/records { star_row }
 import ../rules/score { stars_of }
+import ./best { star_row }
 
 pub view ShareButton() {
   <button on.click={share()}>"Share"</button>

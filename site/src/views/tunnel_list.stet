@@ -5,7 +5,6 @@ import ../game
 import ../rules/canal { Stop }
 import ../rules/course { Course }
 import ../rules/destination { off_the_canal }
-import ../rules/records { star_row }
 import ../saved
 import ./best { StarsAndScore }
 import ./panel { Panel }
@@ -74,7 +73,7 @@ view TunnelButton(course: Course, name: Str, on.pick) {
   >
     <Profile course={course}/>
     <b>{name}</b>
-    <small><StarsAndScore best={saved.records.best(course.id())}/></small>
+    <small><StarsAndScore best={saved.bests.of(course.id())}/></small>
   </button>
 }
 
