@@ -18,16 +18,23 @@ spec fn is_playable(voyage: Voyage, word: Str) -> Bool {
 
 // Every word that the draft could still become without a knock, a bump or a refusal.
 pub fn fitting_words(voyage: Voyage) -> List<Text> {
-  claim every word in result { dictionary.has(word) and not voyage.log.words.has(word) }
-  claim every word in result { clears(voyage.tunnel, word, voyage.word_start()) }
   claim if dictionary.is_in_order(dictionary.words) {
     completions = dictionary.words.filter(word => word.starts_with(voyage.draft))
     result == completions.filter(word => is_playable(voyage, word))
   }
 
+  // The claim above supposes that the list is in order, which is only tested. This one doesn't, so
+  // it's what proves that a hint can always be played.
+  claim every word in result { is_playable(voyage, word) }
+
+  keep_playable(dictionary.starting_with(voyage.draft), voyage)
+}
+
+fn keep_playable(words: [Text], voyage: Voyage) -> List<Text> {
+  claim result == words.filter(word => is_playable(voyage, word))
+
   start = voyage.word_start()
-  dictionary.starting_with(voyage.draft)
-    .filter(word => clears(voyage.tunnel, word, start) and voyage.log.fault_in(word) is none)
+  words.filter(word => clears(voyage.tunnel, word, start) and voyage.log.fault_in(word) is none)
 }
 
 fn clears(tunnel: Tunnel, word: Str, start: Size) -> Bool {
@@ -81,9 +88,7 @@ pub fn refit(hint: [Text], voyage: Voyage) -> List<Text> {
     result.count(it => it == word) <= max(hint.count(it => it == word), 1)
   }
 
-  start = voyage.word_start()
-  var words =
-    hint.filter(word => clears(voyage.tunnel, word, start) and voyage.log.fault_in(word) is none)
+  var words = keep_playable(hint, voyage)
   if words.size >= hint_size { return words }
   for word in suggest(voyage) {
     if words.size < hint_size and not words.has(word) { words.push(word) }
@@ -96,8 +101,9 @@ pub fn refit(hint: [Text], voyage: Voyage) -> List<Text> {
 fn prizes_passed(tunnel: Tunnel, word: Str, start: Size) -> (Int, Int) {
   var caught = 0, missed = 0
   for i, letter in word.bytes {
-    prize = tunnel.column(start + i).prize else continue
-    if prize.caught_by == shape_of(letter) { caught += 1 } else { missed += 1 }
+    column = tunnel.column(start + i)
+    if column.prize is none { continue }
+    if column.prize_for(shape_of(letter)) is none { missed += 1 } else { caught += 1 }
   }
 
   (caught, missed)
