@@ -13,12 +13,7 @@ pub type Refusal = word(WordFault) | locks(MissedGate)
 
 // `refusal` is what has just been turned down, if anything has.
 pub fn advise(voyage: Voyage, refusal: Refusal?) -> Advice {
-  if voyage.bumped_gate() is some(gate) {
-    text = "Bump! The gate needs a {gate.opened_by.name} letter. Press Backspace."
-    return Advice { tone: :gentle, text }
-  }
-
-  if mishap(voyage, refusal) is some(text) { return Advice { tone: :trouble, text } }
+  if mishap(voyage, refusal) is some(advice) { return advice }
 
   draft = voyage.draft
   fitting = fitting_words(voyage)
@@ -33,20 +28,33 @@ pub fn advise(voyage: Voyage, refusal: Refusal?) -> Advice {
   Advice { tone: :calm, text: "{opening} {next_landmarks(voyage)}" }
 }
 
-fn mishap(voyage: Voyage, refusal: Refusal?) -> Text? {
-  if refusal is some(:locks(missed)) { return why_locks_stay_off(missed) }
-  if voyage.jammed is some(letter) {
-    return if shape_of(letter) == :tall {
-      "Clonk! The {Char(letter)} struck the roof. Press Backspace."
-    } else {
-      "Crunch! The {Char(letter)} scraped the rocks. Press Backspace."
-    }
+// A refusal comes first, since it answers what the player has just done. A knocked boat can be
+// refused a switch of Locks, and no other two of these happen together.
+fn mishap(voyage: Voyage, refusal: Refusal?) -> Advice? {
+  if refusal is some(why) {
+    return Advice { tone: :trouble, text: explain(why, voyage.draft) }
   }
 
-  some(:word(reason)) = refusal else return none
-  match reason {
-    :not_listed => "“{voyage.draft}” isn’t in the word list."
-    :already_used => "You’ve already used “{voyage.draft}” on this voyage."
+  letter = try voyage.jammed
+  if voyage.bumped_gate() is some(gate) {
+    text = "Bump! The gate needs a {gate.opened_by.name} letter. Press Backspace."
+    return Advice { tone: :gentle, text }
+  }
+
+  text = if shape_of(letter) == :tall {
+    "Clonk! The {Char(letter)} struck the roof. Press Backspace."
+  } else {
+    "Crunch! The {Char(letter)} scraped the rocks. Press Backspace."
+  }
+
+  Advice { tone: :trouble, text }
+}
+
+fn explain(refusal: Refusal, draft: Str) -> Text {
+  match refusal {
+    :word(:not_listed) => "“{draft}” isn’t in the word list."
+    :word(:already_used) => "You’ve already used “{draft}” on this voyage."
+    :locks(missed) => why_locks_stay_off(missed)
   }
 }
 

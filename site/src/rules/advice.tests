@@ -62,6 +62,12 @@ test "a bump says what the gate needs, and rock at a gate is a knock as ever" {
   expect advice_with_locks("annivg") == "Crunch! The g scraped the rocks. Press Backspace."
 }
 
+test "a bump is gentler than a knock or a refusal" {
+  expect advise(duckling_with_locks("annive"), none).tone == :gentle
+  expect advise(duckling_with_locks("annivg"), none).tone == :trouble
+  expect advise(sail("zx"), some(:word(:not_listed))).tone == :trouble
+}
+
 test "the description has each gate, and any prize in its column" {
   expect describe_ahead(duckling_with_locks("a "))
     .contains(", 5 high and shallow with a tall gate, 6 low and shallow, ")
