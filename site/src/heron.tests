@@ -44,7 +44,7 @@ test "a hint shows only after the words that it was given for, and backing up do
   expect tab.texts(css(".hint b")) == hinted and tab.is_visible("Hint (2)")
 }
 
-test "a hint frees a jammed boat, but doesn't mend it or raise a sunken one" {
+test "a hint frees a stuck boat, but doesn't mend it or raise a sunken one" {
   tab = open_game()
   type_keys(tab, "b?")
   expect tab.count(css(".hint b")) == 3

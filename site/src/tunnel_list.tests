@@ -32,7 +32,7 @@ test "picking the open tunnel keeps all of an unfinished voyage, and gives the k
   tab = open_game(address: "/?tunnel=salt")
   pick(tab, name)
 
-  // In turn, these leave a hint at the entrance, a finished word, a refusal and a jam.
+  // In turn, these leave a hint at the entrance, a finished word, a refusal and a stuck boat.
   for keys in ["?", "so ", "zz ", "bgbg"] {
     type_keys(tab, keys)
     shown = tab.screen()

@@ -35,7 +35,7 @@ fn mishap(voyage: Voyage, refusal: Refusal?) -> Advice? {
     return Advice { tone: :trouble, text: explain(why, voyage.draft) }
   }
 
-  letter = try voyage.jammed
+  letter = try voyage.stuck_letter
   if voyage.bumped_gate() is some(gate) {
     text = "Bump! The gate needs a {gate.opened_by.name} letter. Press Backspace."
     return Advice { tone: :gentle, text }

@@ -34,7 +34,7 @@ pub fn events_between(before: Voyage, after: Voyage) -> List<VoyageEvent> {
     if after != before {
       events.push(VoyageEvent { what: :bumped, column: wake.size })
     }
-  } else if after.knocks > before.knocks and after.jammed is some(letter) {
+  } else if after.knocks > before.knocks and after.stuck_letter is some(letter) {
     events.push(VoyageEvent { what: :knocked(shape_of(letter)), column: wake.size })
   }
 

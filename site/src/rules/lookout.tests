@@ -7,7 +7,7 @@ test "the words that fit are just those that can really be typed" {
   has_locks = each(false, true)
   typable = dictionary.starting_with(draft).filter(word => {
     after = sail("{before}{word} ", has_locks: has_locks)
-    after.jammed is none and after.draft.is_empty()
+    after.stuck_letter is none and after.draft.is_empty()
   })
 
   expect fitting_words(sail("{before}{draft}", has_locks: has_locks)) == typable
@@ -44,6 +44,6 @@ test "hints alone lead through any tunnel without a knock" (destination: Destina
     words = suggest(voyage)
     expect Set.of(words).size == 3
     for key in "{words[pick]} ".bytes { press(edit voyage, key) }
-    expect voyage.knocks == 0 and voyage.jammed is none and voyage.draft.is_empty()
+    expect voyage.knocks == 0 and voyage.stuck_letter is none and voyage.draft.is_empty()
   }
 }

@@ -7,7 +7,7 @@ import ./tunnel { Tunnel }
 
 pub const knocks_to_sink = 5
 
-pub type Stage = under_way | jammed | arrived | sunk
+pub type Stage = under_way | stuck | arrived | sunk
 
 // A gate whose column the boat entered, while there were no locks, by a letter of another shape.
 pub data MissedGate { gate: Gate, column: Int }
@@ -20,7 +20,7 @@ pub type Voyage {
   pub readonly draft: Text = "",
   // A letter that hit the rock or bumped a gate. Nothing moves until it's backed out, so that a
   // fast typist pays once for a mistake, and not again for each letter after it.
-  pub readonly jammed: Letter? = none,
+  pub readonly stuck_letter: Letter? = none,
   pub readonly knocks: Int = 0,
 }
   // The boat has never passed through rock.
@@ -34,8 +34,8 @@ pub type Voyage {
   // Each letter is one byte, so taking a byte off the draft goes back just one column.
   claim every letter in @log.spelling() + @draft.bytes { 'a' <= letter <= 'z' }
   claim 0 <= @knocks <= knocks_to_sink
-  // Only rock or a gate can jam the boat, and only rock can sink it.
-  claim if @jammed is some(letter) {
+  // Only rock or a gate can leave the boat stuck, and only rock can sink it.
+  claim if @stuck_letter is some(letter) {
     at = @log.spelling().size + @draft.size
     at < @tunnel.length()
       and not @tunnel.columns[at].admits(shape_of(letter))
@@ -50,7 +50,7 @@ pub type Voyage {
 pub spec fn Voyage.spelling(self) -> [u8] { @log.spelling() + @draft.bytes }
 
 pub fn Voyage.new(tunnel: Tunnel) -> Voyage {
-  claim result.tunnel == tunnel and result.knocks == 0 and result.jammed is none
+  claim result.tunnel == tunnel and result.knocks == 0 and result.stuck_letter is none
   claim result.log.words.is_empty() and result.position() == 0
 
   Voyage { tunnel }
@@ -94,10 +94,10 @@ pub fn Voyage.letter_number(self, column: Int) -> Int {
 pub fn Voyage.stage(self) -> Stage {
   claim (result == :arrived) == (@log.spelling().size >= @tunnel.columns.size)
   claim (result == :sunk) == (@knocks >= 5)
-  claim (result == :jammed) == (@jammed is not none and @knocks < 5)
+  claim (result == :stuck) == (@stuck_letter is not none and @knocks < 5)
 
   if @knocks == knocks_to_sink { return :sunk }
-  if @jammed is not none { return :jammed }
+  if @stuck_letter is not none { return :stuck }
   if @word_start() >= @tunnel.length() { :arrived } else { :under_way }
 }
 
@@ -107,10 +107,10 @@ pub fn Voyage.is_over(self) -> Bool {
   @stage() is :arrived | :sunk
 }
 
-// The gate that the boat is stuck at, if the letter that jammed it cleared the rock.
+// The gate that the boat is stuck at, if the letter that stopped it cleared the rock.
 pub fn Voyage.bumped_gate(self) -> Gate? {
   column = @tunnel.column(@position())
-  if column.fits(shape_of(try @jammed)) { column.gate } else { none }
+  if column.fits(shape_of(try @stuck_letter)) { column.gate } else { none }
 }
 
 pub fn Voyage.type_letter(edit self, letter: Letter) {
@@ -121,13 +121,13 @@ pub fn Voyage.type_letter(edit self, letter: Letter) {
   claim if old @stage() != :under_way {
     identical(self, old self)
   } else if fits and opens {
-    @wake() == old @wake() + [letter] and @knocks == old @knocks and @jammed is none
+    @wake() == old @wake() + [letter] and @knocks == old @knocks and @stuck_letter is none
   } else if fits {
-    identical(self, Voyage { ..old self, jammed: letter }) and @bumped_gate() == ahead.gate
+    identical(self, Voyage { ..old self, stuck_letter: letter }) and @bumped_gate() == ahead.gate
   } else {
     @wake() == old @wake()
       and @knocks == old @knocks + 1
-      and @jammed == letter
+      and @stuck_letter == letter
       and @bumped_gate() is none
   }
 
@@ -139,14 +139,14 @@ pub fn Voyage.type_letter(edit self, letter: Letter) {
   if column.admits(shape) {
     @draft.push(letter)
   } else {
-    @jammed = letter
+    @stuck_letter = letter
     if not column.fits(shape) { @knocks += 1 }
   }
 }
 
 // Moves the draft into the log, or fails with the reason that it can't go there.
 pub fn Voyage.finish_word(edit self) {
-  claim @tunnel == old @tunnel and @knocks == old @knocks and @jammed == old @jammed
+  claim @tunnel == old @tunnel and @knocks == old @knocks and @stuck_letter == old @stuck_letter
   claim @wake() == old @wake()
   claim if fails { identical(self, old self) }
   claim if old @stage() == :under_way and old @draft != "" {
@@ -164,8 +164,13 @@ pub fn Voyage.finish_word(edit self) {
 // Undoes the last key, as Backspace does in a text. A knock isn't undone.
 pub fn Voyage.back_up(edit self) {
   claim @tunnel == old @tunnel and @knocks == old @knocks
-  claim if old @stage() is :arrived | :sunk { identical(self, old self) } else { @jammed is none }
-  claim if old @stage() == :jammed { @log == old @log and @wake() == old @wake() }
+  claim if old @stage() is :arrived | :sunk {
+    identical(self, old self)
+  } else {
+    @stuck_letter is none
+  }
+
+  claim if old @stage() == :stuck { @log == old @log and @wake() == old @wake() }
 
   // Nobody is ever trapped. Until the boat is at the entrance, there's a letter or a word to undo.
   claim if old @stage() == :under_way and old @draft != "" {
@@ -178,8 +183,8 @@ pub fn Voyage.back_up(edit self) {
   }
 
   if @is_over() { return }
-  if @jammed is not none {
-    @jammed = none
+  if @stuck_letter is not none {
+    @stuck_letter = none
   } else if not @draft.is_empty() {
     @draft = @draft.first_bytes(@draft.size - 1)
   } else if @log.remove_last() is some(word) {
@@ -192,11 +197,11 @@ pub fn Voyage.drop_draft(edit self) {
   claim if old @stage() is :arrived | :sunk {
     identical(self, old self)
   } else {
-    @position() == old @word_start() and @jammed is none
+    @position() == old @word_start() and @stuck_letter is none
   }
 
   if @is_over() { return }
-  @jammed = none
+  @stuck_letter = none
   @draft = ""
 }
 
@@ -217,9 +222,9 @@ pub fn Voyage.set_locks(edit self, has_locks: Bool) {
 
   // A bumped boat is freed when its gate goes, and any other stays as it was.
   claim if old @bumped_gate() is not none and @tunnel.column(@position()).gate is none {
-    @jammed is none
+    @stuck_letter is none
   } else {
-    @jammed == old @jammed
+    @stuck_letter == old @stuck_letter
   }
 
   tunnel = if has_locks { @tunnel.with_locks() } else { @tunnel.without_locks() }
@@ -228,8 +233,8 @@ pub fn Voyage.set_locks(edit self, has_locks: Bool) {
     if shape_of(letter) != gate.opened_by { fail MissedGate { gate, column } }
   }
 
-  if @jammed is some(letter) and tunnel.column(@position()).admits(shape_of(letter)) {
-    @jammed = none
+  if @stuck_letter is some(letter) and tunnel.column(@position()).admits(shape_of(letter)) {
+    @stuck_letter = none
   }
 
   @tunnel = tunnel

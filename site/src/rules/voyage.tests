@@ -10,12 +10,12 @@ test "each letter moves the boat one column, and a space moves it none" {
 
 test "a tall letter strikes a low roof, and a tail scrapes a shallow bed" {
   voyage = sail(each("cat", "g"))
-  expect voyage.stage() == :jammed and voyage.knocks == 1
+  expect voyage.stage() == :stuck and voyage.knocks == 1
 }
 
-test "a jammed boat takes no more letters, spaces or knocks until it backs out" {
+test "a stuck boat takes no more letters, spaces or knocks until it backs out" {
   voyage = sail("antlers ")
-  expect voyage.draft == "an" and voyage.jammed == 't' and voyage.knocks == 1
+  expect voyage.draft == "an" and voyage.stuck_letter == 't' and voyage.knocks == 1
   expect sail("antlers <y ").log.words == ["any"]
 }
 
@@ -32,7 +32,7 @@ test "backing over a space reopens the word before it, which is then free again"
   expect sail("<<  ").position() == 0
 }
 
-test "dropping the draft also frees a jam" {
+test "dropping the draft also frees a stuck boat" {
   var voyage = sail("a any")
   voyage.drop_draft()
   expect voyage.stage() == :under_way and voyage.position() == 1 and voyage.knocks == 1
@@ -66,16 +66,16 @@ test "at a gate, its own shape passes, rock is a knock, and any other letter is 
     if shape_of(letter) == gate.opened_by {
       expect outcome == (5, Stage.under_way, 0, none)
     } else if shape_of(letter) == :small or rock == "......." {
-      expect outcome == (4, Stage.jammed, 0, some(gate))
+      expect outcome == (4, Stage.stuck, 0, some(gate))
     } else {
-      expect outcome == (4, Stage.jammed, 1, none)
+      expect outcome == (4, Stage.stuck, 1, none)
     }
   }
 }
 
 test "a bump can't sink a boat that has one knock left" {
   voyage = sail("g<g<g<g<a low " + "e<".repeat(6) + "e", has_locks: true)
-  expect voyage.stage() == :jammed and voyage.knocks == 4
+  expect voyage.stage() == :stuck and voyage.knocks == 4
 }
 
 test "backing out of a gate shuts it again" {
@@ -147,7 +147,7 @@ table Move | keys: Str {
 type Model {
   has_locks: Bool,
   line: Text = "",
-  is_jammed: Bool = false,
+  is_stuck: Bool = false,
   was_knock: Bool = false,
   knocks: Int = 0,
 }
@@ -158,18 +158,18 @@ fn Model.finished(self) -> Text { @line.first_bytes((@line.find_last(' ') else -
 
 fn Model.stage(self) -> Stage {
   if @finished().replace(" ", "").size >= 10 { return :arrived }
-  if @knocks == 5 { :sunk } else if @is_jammed { :jammed } else { :under_way }
+  if @knocks == 5 { :sunk } else if @is_stuck { :stuck } else { :under_way }
 }
 
 fn Model.press(edit self, key: u8) {
   if @stage() is :arrived | :sunk { return }
   match key {
-    '!' => self = Model { ..self, line: @finished(), is_jammed: false }
+    '!' => self = Model { ..self, line: @finished(), is_stuck: false }
     '+' => if @letters().size <= 4 or "bdfhklt".has(@letters()[4]) { @has_locks = true }
-    '-' => self = Model { ..self, has_locks: false, is_jammed: @is_jammed and @was_knock }
-    '<' if @is_jammed => @is_jammed = false
+    '-' => self = Model { ..self, has_locks: false, is_stuck: @is_stuck and @was_knock }
+    '<' if @is_stuck => @is_stuck = false
     '<' => @line.truncate(max(@line.size - 1, 0))
-    _ if @is_jammed => {}
+    _ if @is_stuck => {}
     ' ' => {
       word = @line[@finished().size..]
       if dictionary.has(word) and not " {@line}".contains(" {word} ") { @line.add(" ") }
@@ -178,10 +178,10 @@ fn Model.press(edit self, key: u8) {
       at = @letters().size
       is_knock = ("bdfhklt".has(key) and "..#..##.##".bytes.get(at) == '#')
         or ("gjpqy".has(key) and "##.#####.#".bytes.get(at) == '#')
-      @is_jammed = is_knock or (@has_locks and at == 4 and not "bdfhklt".has(key))
+      @is_stuck = is_knock or (@has_locks and at == 4 and not "bdfhklt".has(key))
       @was_knock = is_knock
       if is_knock { @knocks += 1 }
-      if not @is_jammed { @line.push(key) }
+      if not @is_stuck { @line.push(key) }
     }
   }
 }

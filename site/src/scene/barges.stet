@@ -49,8 +49,8 @@ fn draw_hull(pen: Pen, color: Str, left: F64, right: F64) {
 }
 
 // Shows the letter that didn't fit, overlapping the rock that it hit or the gate that it bumped.
-pub fn draw_jam(pen: Pen, voyage: Voyage) {
-  letter = voyage.jammed else return
+pub fn draw_stuck_letter(pen: Pen, voyage: Voyage) {
+  letter = voyage.stuck_letter else return
   at = voyage.position()
   if voyage.bumped_gate() is not none {
     draw_letter(pen, bump_ink, letter, at, 1.0)

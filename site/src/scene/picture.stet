@@ -53,7 +53,7 @@ pub fn Picture.draw(self, pen: Pen, destination: Destination, voyage: Voyage) {
   boat.draw(pen, @motion, voyage.wake().get(column_at(@motion.boat_x)), @seconds)
   cave.draw_surface(pen, camera, @seconds)
 
-  barges.draw_jam(pen, voyage)
+  barges.draw_stuck_letter(pen, voyage)
   @effects.draw(pen)
   overview.draw(pen, camera, voyage, @motion.boat_x, inks)
 }

@@ -53,7 +53,7 @@ pub fn draw_ruler(pen: Pen, camera: Camera, voyage: Voyage) {
   if voyage.is_over() { return }
   position = voyage.position()
   for at in camera.columns(voyage.tunnel.length()) {
-    if at < position or (at == position and voyage.jammed is not none) { continue }
+    if at < position or (at == position and voyage.stuck_letter is not none) { continue }
     column = voyage.tunnel.column(at)
     wanted = column.gate.map(gate => gate.opened_by) else column.prize.map(prize => prize.caught_by)
     (color, font) = match wanted {
