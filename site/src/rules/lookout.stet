@@ -71,6 +71,10 @@ pub fn suggest(voyage: Voyage) -> List<Text> {
   prove is_permutation(words, fitting_words(voyage))
   spec kept = min(words.size, hint_size)
   prove words == words[..kept] + words[kept..]
+  prove every word: Text {
+    words[..kept].count(it => it == word) <= words.count(it => it == word)
+  }
+
   words.truncate(hint_size)
   words
 }
