@@ -10,12 +10,39 @@ test "every listed word is found" {
   for word in words { expect has(word) }
 }
 
-test "everyday words are there in all their forms" {
-  expect has(each("a", "i", "the", "boats", "geese", "swam", "gliding", "deepest", "zoos"))
+// Those of these words that a voyage would refuse, or that the search in How to play wouldn't find.
+fn missing_from_list(wanted: [Text]) -> List<Text> {
+  wanted.filter(word => not has(word) or starting_with(word).first() != word)
+}
+
+// When a word turns out to be missing, add each of its forms here, in alphabetical order.
+const everyday_words = """
+  a accommodation accommodations additional administration administrations appropriate
+  approximately ascender ascenders beautifully boats calculation calculations championship
+  championships concentration concentrations consciousness consideration considerations deepest
+  descender descenders determination determinations disappointment disappointments distribution
+  distributions dwarfs dwarves encouragement encouragements environmental frolic frolicked
+  frolicking frolics geese gliding granddaughter granddaughters grandparent grandparents hairbrush
+  hairbrushes historical i investigation investigations kneeled mathematics membership memberships
+  mesmerize mesmerized mesmerizes mesmerizing mimic mimicked mimicking mimics motorcycle
+  motorcycles neighbourhood neighbourhoods nervousness opposition oppositions organisation
+  organisations panic panicked panicking panics picnic picnicked picnicking picnics production
+  productions qualification qualifications quizzing reassurance reassurances recommendation
+  recommendations refrigerator refrigerators registration registrations representative
+  representatives reread rereading rereads responsibilities responsibility satisfaction
+  satisfactions seriousness shier shiest shyer shyest singeing singes speeded strew strewed
+  strewing strewn strews strived supermarket supermarkets surprisingly swam the thirteenth
+  toothbrush toothbrushes toothpaste toothpastes transportation unanimous uncomfortable
+  unemployment unfinished vetoing zoos
+  """
+
+test "everyday words are listed, in all their forms" {
+  expect missing_from_list(everyday_words.words().list().map(word => "{word}")) == []
 }
 
 test "nonsense and wrong forms aren't words" {
   expect not has(each("", "b", "boa ", "Boat", "gooses", "swimmed", "zzz"))
+  expect ["panicing", "picniced", "panicks", "rereaded"].filter(word => has(word)) == []
 }
 
 test "words that break the usual rules are spelled properly" {
@@ -26,25 +53,8 @@ test "words that break the usual rules are spelled properly" {
     ("unplugging", "unpluging"),
   )
 
-  expect has(right) and not has(wrong)
+  expect missing_from_list([right]) == [] and not has(wrong)
 }
-
-test "plain words are listed with their usual forms" {
-  plain = """
-    consciousness nervousness seriousness reassurance reassurances responsibility responsibilities
-    beautifully strew strews strewing strewed strewn ascender ascenders descender descenders
-    mesmerize mesmerizes mesmerizing mesmerized reread rereads rereading thirteenth
-    panic panics panicking panicked picnic picnics picnicking picnicked
-    mimic mimics mimicking mimicked frolic frolics frolicking frolicked
-    kneeled speeded strived quizzing vetoing singes singeing
-    """
-
-  expect plain.words().list().filter(word => not has(word)) == []
-  expect ["panicing", "picniced", "panicks", "rereaded"].filter(word => has(word)) == []
-}
-
-// This is the search that How to play makes.
-fn is_found(word: Str) -> Bool { has(word) and starting_with(word).first() == word }
 
 test "both travelled and traveled are listed, and so are verbs like it" {
   stems = """
@@ -53,27 +63,8 @@ test "both travelled and traveled are listed, and so are verbs like it" {
     """
 
   forms = stems.words().list().flat_map(it => ["{it}ed", "{it}led", "{it}ing", "{it}ling"])
-  expect forms.filter(word => not is_found(word)) == []
+  expect missing_from_list(forms) == []
   expect starting_with(each("compeled", "controled", "rebeled", "sailled")).is_empty()
-}
-
-test "long everyday words are listed with their usual forms" {
-  nouns_with_s = """
-    accommodation administration calculation championship concentration consideration determination
-    disappointment distribution encouragement granddaughter grandparent investigation membership
-    motorcycle neighbourhood opposition organisation production qualification recommendation
-    refrigerator registration representative satisfaction supermarket toothpaste
-    """
-
-  rest = """
-    additional appropriate approximately dwarfs dwarves environmental hairbrush hairbrushes
-    historical mathematics shier shiest shyer shyest surprisingly toothbrush toothbrushes
-    transportation unanimous uncomfortable unemployment unfinished
-    """
-
-  forms = nouns_with_s.words().list().flat_map(it => ["{it}", "{it}s"])
-  expect forms.filter(word => not is_found(word)) == []
-  expect rest.words().list().filter(word => not is_found(word)) == []
 }
 
 test "every number has its ordinal, and that has its plural" {
@@ -83,7 +74,7 @@ test "every number has its ordinal, and that has its plural" {
     fiftieth sixtieth seventieth eightieth ninetieth hundredth thousandth millionth billionth
     """
 
-  expect ordinals.words().list().filter(word => not (has(word) and has("{word}s"))) == []
+  expect missing_from_list(ordinals.words().list().flat_map(it => ["{it}", "{it}s"])) == []
 }
 
 test "a verb with a prefix doubles its last letter just when the plain verb does" {
@@ -136,9 +127,9 @@ test "every verb has its last l both single and doubled, just where the two spel
       misspelled.append(doubled.filter(has))
     } else if stressed_l_stems.words().has(stem) {
       misspelled.append(single.filter(has))
-      missing.append(doubled.filter(word => not has(word)))
+      missing.append(missing_from_list(doubled))
     } else {
-      missing.append((single[..] + doubled[..]).filter(word => not has(word)))
+      missing.append(missing_from_list(single[..] + doubled[..]))
     }
   }
 
