@@ -21,7 +21,7 @@ test "a dead end is pointed out before the boat hits anything" {
   expect advice_after("a zuc") == "No new word fits from here. Press Backspace."
 }
 
-// Its gates are at 6, 16, 25 and 34, and its prizes at 4, 11, 16, 25, 31 and 38.
+// ../player.tests has a sketch of this tunnel.
 fn duckling_with_locks(keys: Str) -> Voyage {
   sail_through(Destination.canal(:duckling).tunnel().with_locks(), keys)
 }

@@ -47,7 +47,9 @@ test "the tunnels off the canal are as they were published" {
 
 fn gates_of(destination: Destination) -> Text { gate_list(destination.tunnel().with_locks()) }
 
-test "gates stand where the owner said" {
+// The first may be in the fifth column, and each further one at least seven after the last. In
+// Duckling Cut, the t in the fifth is beside a lantern, so the gate waits for the l in the sixth.
+test "gates stand at the diggers' tall and deep letters, well apart and never beside a prize" {
   expect gates_of(:canal(:duckling)) == "6 tall, 16 deep, 25 tall, 34 tall"
   expect gates_of(:canal(:dark))
     == "5 deep, 12 deep, 20 tall, 30 tall, 40 deep, 47 tall, 56 deep, 64 tall"

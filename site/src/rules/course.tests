@@ -1,4 +1,4 @@
-import ./helpers { gate_list, sail_through }
+import ./helpers { diggers_keys, gate_list, sail_through }
 import ./score { Star, diggers_score, stars_of }
 
 fn course(id: Str, has_locks: Bool) -> Course {
@@ -9,7 +9,7 @@ test "locks add a gate, and the diggers still earn every star" (destination: Des
   plain = Course { destination }.tunnel()
   locked = Course { destination, has_locks: true }.tunnel()
   expect gate_list(plain) == "" and gate_list(locked) != ""
-  expect stars_of(sail_through(locked, locked.route.words.join(" ") + " ")) == Star.all
+  expect stars_of(sail_through(locked, diggers_keys(locked))) == Star.all
   expect diggers_score(locked) == diggers_score(plain)
 }
 

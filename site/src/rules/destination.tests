@@ -1,24 +1,17 @@
+import ./helpers { diggers_keys, sail_through }
 import ./score { Star, count_offered, stars_of }
-import ./voyage { Voyage }
-
-fn follow_route(tunnel: Tunnel) -> Voyage {
-  var voyage = Voyage(tunnel)
-  for word in tunnel.route.words {
-    for letter in word.bytes { voyage.type_letter(letter) }
-    voyage.finish_word()
-  }
-
-  voyage
-}
 
 test "each canal tunnel has some of each prize, and its inscription earns every star" {
   tunnel = Destination.canal(each(Stop.all)).tunnel()
   expect count_offered(tunnel, :lantern) >= 2 and count_offered(tunnel, :coin) >= 2
-  expect stars_of(follow_route(tunnel)) == Star.all
+  voyage = sail_through(tunnel, diggers_keys(tunnel))
+  expect voyage.log == tunnel.route and stars_of(voyage) == Star.all
 }
 
 test "any tunnel's own words earn every star" (destination: Destination) {
-  expect stars_of(follow_route(destination.tunnel())) == Star.all
+  tunnel = destination.tunnel()
+  voyage = sail_through(tunnel, diggers_keys(tunnel))
+  expect voyage.log == tunnel.route and stars_of(voyage) == Star.all
 }
 
 test "an id leads back to its destination" (destination: Destination) {

@@ -48,6 +48,9 @@ pub fn sail_through(tunnel: Tunnel, keys: Str) -> Voyage {
   voyage
 }
 
+// The keys that type the words which the tunnel was carved around.
+pub fn diggers_keys(tunnel: Tunnel) -> Text { tunnel.route.words.join(" ") + " " }
+
 // Here < is Backspace, ! is Esc, and + and - switch Locks on and off. A word that's refused stays
 // as a draft, and a switch that's refused does nothing.
 pub fn press(edit voyage: Voyage, key: u8) {

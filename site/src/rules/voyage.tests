@@ -1,5 +1,5 @@
 import ./destination { Destination }
-import ./helpers { carve_sketch, press, sail, sail_through }
+import ./helpers { carve_sketch, diggers_keys, press, sail, sail_through }
 import ./phrase { WordFault }
 
 test "each letter moves the boat one column, and a space moves it none" {
@@ -115,7 +115,7 @@ test "the gate that's reported is the first that was missed" {
 test "the diggers can switch Locks before each key, in any tunnel" (destination: Destination) {
   tunnel = destination.tunnel()
   var voyage = Voyage(tunnel)
-  for i, key in "{tunnel.route.words.join(" ")} ".bytes {
+  for i, key in diggers_keys(tunnel).bytes {
     has_locks = i % 2 == 0
     voyage.set_locks(has_locks)
     expect voyage.tunnel == if has_locks { tunnel.with_locks() } else { tunnel }
