@@ -1,7 +1,7 @@
 // The tug. Its origin is on the deck, below the mast.
 import browser
 import ../rules/letters { shape_of }
-import ./inks { ink_of }
+import ./inks { ink_of, whitewash }
 import ./motion { Motion }
 import ./paint { Pen }
 
@@ -67,9 +67,9 @@ fn draw_cabin(pen: Pen, letter: u8?) {
 
 // A duck looks out of the porthole whenever there's no letter in it.
 fn draw_skipper(pen: Pen) {
-  paint.shape(pen, "#f4ecd9", "M-7 -6.5 L-6 -15 H3 L3 -4.5 Q-3 -3 -7 -6.5")
+  paint.shape(pen, whitewash, "M-7 -6.5 L-6 -15 H3 L3 -4.5 Q-3 -3 -7 -6.5")
   paint.oval(pen, "#f59331", 5.0, -14.0, 4.6, 1.9)
-  paint.disc(pen, "#f4ecd9", -1.5, -16.0, 5.4)
+  paint.disc(pen, whitewash, -1.5, -16.0, 5.4)
   paint.disc(pen, "#10261e", 0.8, -17.0, 1.0)
   paint.shape(pen, "#4a7fd0", "M-7 -19 Q-7 -25 0 -24 L3 -21 H6 V-19.5")
 }
@@ -79,5 +79,5 @@ fn draw_hull(pen: Pen) {
   paint.disc(pen, "#fff3c9", 22.0, -13.0, 3.2)
   paint.shape(pen, "#d8483a", "M-23 -2 Q5 1 30 -6 Q28 14 15 20 H-14 Q-23 14 -23 -2")
   paint.shape(pen, "#1a1d26", "M-22 8 H26 Q22 17 15 20 H-14 Q-20 16 -22 8")
-  paint.stroke(pen, "#f4ecd9", 2.2, "M-23 -2 Q5 1 30 -6")
+  paint.stroke(pen, whitewash, 2.2, "M-23 -2 Q5 1 30 -6")
 }

@@ -2,7 +2,7 @@
 import browser
 import ../rules/column { Gate }
 import ../rules/tunnel { Tunnel }
-import ./inks { ink_of }
+import ./inks { ink_of, whitewash }
 import ./motion { Motion }
 import ./paint { Pen }
 import ./world { Camera, column_width, deep_bed, high_roof, middle_of }
@@ -19,7 +19,6 @@ table build_of(gate: Gate) -> Build {
 const leaf_width = column_width / 2.0
 const beam_y = -40.0
 const iron = "#15110f"
-const whitewash = "#f4ecd9"
 
 pub fn draw(pen: Pen, camera: Camera, tunnel: Tunnel, motion: Motion) {
   for at in camera.columns(tunnel.length()) {

@@ -1,7 +1,7 @@
 // The countryside over the tunnel and at its ends. None of it can be hit.
 import browser
 import math { pi }
-import ./inks { RockInks }
+import ./inks { RockInks, whitewash }
 import ./paint { Pen }
 import ./world { Camera, left_of, scatter, vault_top, waterline }
 
@@ -88,9 +88,9 @@ fn draw_cottage(pen: Pen) {
 // The reeds along the bank at both ends, and the sign at the entrance.
 pub fn draw_banks(pen: Pen, camera: Camera, length: Int, title: Str, seconds: F64) {
   paint.stroke(pen, "#2b2020", 3.5, "M-168 -60 V{waterline} M-88 -60 V{waterline}")
-  paint.box(pen, "#f4ecd9", -192.0, -84.0, 128.0, 38.0, radius: 5.0)
+  paint.box(pen, whitewash, -192.0, -84.0, 128.0, 38.0, radius: 5.0)
   paint.box(pen, "#1a1d26", -190.0, -82.0, 124.0, 34.0, radius: 3.5)
-  paint.label(pen, "#f4ecd9", "bold 14px Georgia, serif", title, -128.0, -71.0, max_width: 116.0)
+  paint.label(pen, whitewash, "bold 14px Georgia, serif", title, -128.0, -71.0, max_width: 116.0)
   paint.label(pen, "#ffc247", "9px sans-serif", "{length} LENGTHS", -128.0, -56.0)
 
   for slot in camera.slots(9.0) {

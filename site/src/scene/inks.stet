@@ -14,9 +14,16 @@ pub table inks_of(rock: Rock) -> RockInks {
 pub const hurt_ink = "#ff7a6b"
 pub const bump_ink = "#a5d3f0"
 
-// style.css uses the same colors for the keys.
+// The cream of paint and feathers, on the boat, the gates and the sign. It only happens to be the
+// small letters' color, and needn't change with it.
+pub const whitewash = "#f4ecd9"
+
+// Whatever stands for a shape of letter takes its color from here. style.css has the same three.
 pub table ink_of(shape: Shape) -> Str {
   :small => "#f4ecd9"
   :tall  => "#ffc247"
   :deep  => "#5fe0cf"
 }
+
+// For the number over a column that asks for no shape.
+pub const faint_small_ink = "{ink_of(:small)}88"

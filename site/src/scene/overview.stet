@@ -2,7 +2,7 @@
 import browser
 import ../rules/score { prize_caught }
 import ../rules/voyage { Voyage }
-import ./inks { RockInks, ink_of }
+import ./inks { RockInks, ink_of, whitewash }
 import ./paint { Pen }
 import ./world { Camera, column_width }
 
@@ -26,7 +26,7 @@ pub fn draw(pen: Pen, camera: Camera, voyage: Voyage, boat_x: F64, inks: RockInk
       draw_prizes(pen, voyage, step)
       paint.moved(pen, min(boat_x / column_width, length + 0.5) * step, 15.0, () => {
         paint.shape(pen, "#ff5a48", "M-6 -1 H7 L4 4 H-4")
-        paint.box(pen, "#f4ecd9", -3.0, -5.0, 6.0, 4.0)
+        paint.box(pen, whitewash, -3.0, -5.0, 6.0, 4.0)
       })
     },
   )
@@ -53,7 +53,7 @@ fn draw_gates(pen: Pen, voyage: Voyage, step: F64) {
     }
 
     paint.moved(pen, (F64(at) + 0.5) * step, 0.0, () => {
-      if at >= voyage.position() { paint.shape(pen, "#f4ecd9", leaves) }
+      if at >= voyage.position() { paint.shape(pen, whitewash, leaves) }
       paint.stroke(pen, ink_of(gate.opened_by), 1.6, posts)
     })
   }

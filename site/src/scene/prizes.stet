@@ -2,7 +2,7 @@
 import browser
 import ../rules/score { prize_caught }
 import ../rules/voyage { Voyage }
-import ./inks { ink_of }
+import ./inks { faint_small_ink, ink_of }
 import ./paint { Pen }
 import ./world { Camera, coin_y, high_roof, lantern_y, middle_of }
 
@@ -58,7 +58,7 @@ pub fn draw_ruler(pen: Pen, camera: Camera, voyage: Voyage) {
     wanted = column.gate.map(gate => gate.opened_by) else column.prize.map(prize => prize.caught_by)
     (color, font) = match wanted {
       some(shape) => (ink_of(shape), "bold 19px sans-serif")
-      none => ("#f4ecd988", "13px sans-serif")
+      none => (faint_small_ink, "13px sans-serif")
     }
 
     paint.label(pen, color, font, "{voyage.letter_number(at)}", middle_of(at), -15.0)
