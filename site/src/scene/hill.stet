@@ -85,14 +85,17 @@ fn draw_cottage(pen: Pen) {
   paint.box(pen, "#ffd36b", -10.0, -11.0, 7.0, 6.0)
 }
 
-// The reeds along the bank at both ends, and the sign at the entrance.
-pub fn draw_banks(pen: Pen, camera: Camera, length: Int, title: Str, seconds: F64) {
+// The sign stands at the entrance.
+pub fn draw_sign(pen: Pen, title: Str, length: Int) {
   paint.stroke(pen, "#2b2020", 3.5, "M-168 -60 V{waterline} M-88 -60 V{waterline}")
   paint.box(pen, whitewash, -192.0, -84.0, 128.0, 38.0, radius: 5.0)
   paint.box(pen, "#1a1d26", -190.0, -82.0, 124.0, 34.0, radius: 3.5)
   paint.label(pen, whitewash, "bold 14px Georgia, serif", title, -128.0, -71.0, max_width: 116.0)
   paint.label(pen, "#ffc247", "9px sans-serif", "{length} LENGTHS", -128.0, -56.0)
+}
 
+// Reeds grow along the bank at both ends.
+pub fn draw_reeds(pen: Pen, camera: Camera, length: Int, seconds: F64) {
   for slot in camera.slots(9.0) {
     x = F64(slot) * 9.0
     if -10.0 < x < left_of(length) + 10.0 or scatter(slot, 9) < 0.45 { continue }

@@ -12,7 +12,8 @@ pub data Motion {
   boat_x: F64 = middle_of(-1),
   camera_x: F64 = middle_of(-1),
   camera_share: F64 = looking_ahead,
-  gate_count: F64 = 0.0,
+  // Whether the tunnel had gates in the last frame, by which a switch of Locks is noticed.
+  had_gates: Bool = false,
   // How many gates are open, with a fraction for one that's swinging.
   open_gates: F64 = 0.0,
   // Each of these goes from 0 to 1.
@@ -35,9 +36,9 @@ pub fn Motion.follow(edit self, voyage: Voyage, seconds: F64) {
 
   // When Locks is switched on, the gates that the boat has reached appear open, and don't swing.
   gates_reached = gates_before(voyage.tunnel, voyage.position())
-  gate_count = gates_before(voyage.tunnel, voyage.tunnel.length())
-  if gate_count != @gate_count { @open_gates = gates_reached }
-  @gate_count = gate_count
+  has_gates = voyage.tunnel.columns.any(column => column.gate is not none)
+  if has_gates != @had_gates { @open_gates = gates_reached }
+  @had_gates = has_gates
   ease(edit @open_gates, gates_reached, 7.0 * seconds)
 
   // The boat lags behind a fast typist, and mustn't be seen to pass through rock meanwhile.

@@ -14,6 +14,7 @@ import ./motion { Motion }
 import ./overview
 import ./paint { Pen }
 import ./prizes
+import ./ruler
 import ./sky
 import ./world { Camera, column_at, left_of }
 
@@ -40,7 +41,8 @@ pub fn Picture.draw(self, pen: Pen, destination: Destination, voyage: Voyage) {
   (tunnel, inks) = (voyage.tunnel, inks_of(destination.rock()))
 
   sky.draw(pen, camera, (@motion.camera_x / left_of(tunnel.length())).clamp(0.0, 1.0), @seconds)
-  hill.draw_banks(pen, camera, tunnel.length(), destination.title(), @seconds)
+  hill.draw_sign(pen, destination.title(), tunnel.length())
+  hill.draw_reeds(pen, camera, tunnel.length(), @seconds)
   cave.draw_back_wall(pen, camera, tunnel, inks)
   cave.draw_water(pen, camera, inks)
   hill.draw(pen, camera, tunnel.length(), inks)
@@ -48,7 +50,7 @@ pub fn Picture.draw(self, pen: Pen, destination: Destination, voyage: Voyage) {
   gates.draw(pen, camera, tunnel, @motion)
 
   prizes.draw(pen, camera, voyage, @seconds)
-  prizes.draw_ruler(pen, camera, voyage)
+  ruler.draw(pen, camera, voyage)
   barges.draw(pen, camera, voyage, @motion.boat_x)
   boat.draw(pen, @motion, voyage.wake().get(column_at(@motion.boat_x)), @seconds)
   cave.draw_surface(pen, camera, @seconds)

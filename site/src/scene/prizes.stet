@@ -1,8 +1,7 @@
-// Lanterns, coins, and the numbers that help to count up to them.
+// Lanterns and coins.
 import browser
 import ../rules/score { prize_caught }
 import ../rules/voyage { Voyage }
-import ./inks { faint_small_ink, ink_of }
 import ./paint { Pen }
 import ./world { Camera, coin_y, high_roof, lantern_y, middle_of }
 
@@ -40,27 +39,4 @@ fn draw_coin(pen: Pen, x: F64, seconds: F64) {
     paint.disc(pen, "#ffe066", 0.0, 0.0, 9.8)
     paint.stroke(pen, "#b57d12", 1.6, "M0 -6 V6 M-3 -3 H3 M-5.5 1.5 Q0 10 5.5 1.5")
   })
-}
-
-// Numbers each empty column by the place that its letter would have in the word being typed.
-pub fn draw_ruler(pen: Pen, camera: Camera, voyage: Voyage) {
-  claim before paint.label(_, _, _, text, x, _, _) {
-    any at in voyage.spelling().size..voyage.tunnel.columns.size {
-      identical(x, middle_of(at)) and text == "{at - voyage.log.spelling().size + 1}"
-    }
-  }
-
-  if voyage.is_over() { return }
-  position = voyage.position()
-  for at in camera.columns(voyage.tunnel.length()) {
-    if at < position or (at == position and voyage.stuck_letter is not none) { continue }
-    column = voyage.tunnel.column(at)
-    wanted = column.gate.map(gate => gate.opened_by) else column.prize.map(prize => prize.caught_by)
-    (color, font) = match wanted {
-      some(shape) => (ink_of(shape), "bold 19px sans-serif")
-      none => (faint_small_ink, "13px sans-serif")
-    }
-
-    paint.label(pen, color, font, "{voyage.letter_number(at)}", middle_of(at), -15.0)
-  }
 }
